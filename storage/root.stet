@@ -1,0 +1,84 @@
+// The commit record, or root: the one page whose write makes a tap's changes current.
+//
+// Pages 0 and 1 of the card take turns to hold it, so a torn root leaves the one before it whole.
+//
+//   1 byte    its generation, which counts commits and wraps. An even one is in page 0
+//   1 byte    how many data pages there are
+//   1 byte    how many patches follow
+//   1 each    the card page that holds each page of the map
+//   3 each    the patches: a page, an offset in it, and the byte that belongs there
+//   zeros     up to the checksum
+//   4 bytes   a CRC-32 of the format's name, the card's geometry and the bytes above
+
+import crc
+
+import ../chip { Geometry, PageSize }
+
+pub const root_pages = 2
+
+const header_size = 3
+const patch_size = 3
+const checksum_size = 4
+const format_name = "tapcard 1"
+
+// One byte that's newer than the page that it belongs to.
+pub data Patch { page: u8, offset: u8, value: u8 }
+
+pub data Root { generation: u8, data_pages: u8, map_homes: List<u8>, patches: List<Patch> }
+
+// The map has a byte for each data page.
+pub fn map_pages_for(data_pages: Size, page_size: PageSize) -> Size {
+  data_pages.ceil_div(page_size)
+}
+
+// Returns how many patches fit in a root, or none if even the map's homes don't.
+pub fn patch_room(map_pages: Size, page_size: PageSize) -> Size? {
+  free = try Size.of(page_size - header_size - map_pages - checksum_size)
+  free / patch_size
+}
+
+// Returns the card page that this root belongs in.
+pub fn Root.page(self) -> Size { Int(@generation) % root_pages }
+
+pub fn Root.next_page(self) -> Size { 1 - @page() }
+
+pub fn Root.follows(self, earlier: Root) -> Bool { @generation == earlier.generation +% 1 }
+
+pub fn Root.encode(self, geometry: Geometry) -> List<u8> {
+  require patch_room(@map_homes.size, geometry.page_size) is some(room) and @patches.size <= room
+
+  var bytes = List<u8>()
+  bytes.reserve(geometry.page_size)
+  bytes.extend([@generation, @data_pages, u8(@patches.size)])
+  bytes.extend(@map_homes)
+  for patch in @patches { bytes.extend([patch.page, patch.offset, patch.value]) }
+  bytes.grow_to(geometry.page_size - checksum_size, 0)
+  bytes.put_le32(checksum(bytes, geometry))
+  bytes
+}
+
+// Returns none for a page that's blank or torn, or that this format didn't write.
+pub fn decode(bytes: [u8], geometry: Geometry) -> Root? {
+  require bytes.size == geometry.page_size
+
+  body = bytes[..bytes.size - checksum_size]
+  if bytes.load_le32(body.size) != checksum(body, geometry) { return none }
+
+  data_pages = body[1]
+  patch_count = Int(body[2])
+  map_pages = map_pages_for(data_pages, geometry.page_size)
+  if patch_count > try patch_room(map_pages, geometry.page_size) { return none }
+
+  patches = List.filled_by(patch_count, i => {
+    at = header_size + map_pages + i * patch_size
+    Patch { page: body[at], offset: body[at + 1], value: body[at + 2] }
+  })
+
+  map_homes = copy body[header_size..header_size + map_pages]
+  Root { generation: body[0], data_pages, map_homes, patches }
+}
+
+fn checksum(body: [u8], geometry: Geometry) -> u32 {
+  shape = [u8(geometry.page_size - 1), u8(geometry.page_count - 1)]
+  crc.crc32(crc.crc32(crc.crc32(0, format_name), shape), body)
+}

@@ -1,0 +1,57 @@
+const small = Geometry { page_size: 16, page_count: 64 }
+
+fn sample() -> Root {
+  patch = Patch { page: 3, offset: 15, value: 200 }
+  Root { generation: 7, data_pages: 20, map_homes: [9, 4], patches: [patch] }
+}
+
+// Cards in use depend on these bytes. The checksum was worked out with zlib.
+test "the format, worked by hand" {
+  bytes = sample().encode(small)
+  expect bytes[..12] == [7, 20, 1, 9, 4, 3, 15, 200, 0, 0, 0, 0]
+  expect bytes[12..] == [0x28, 0x9a, 0xbe, 0x59]
+}
+
+test "a root reads back as it was written" (generation: u8, data_pages: u8, patches: List<Patch>) {
+  geometry = Geometry { page_size: each(32, 64, 256), page_count: 256 }
+  map_pages = map_pages_for(data_pages, geometry.page_size)
+  room = patch_room(map_pages, geometry.page_size) else panic("any map fits these pages")
+  map_homes = List.filled_by(map_pages, i => u8(200 + i))
+  root = Root { generation, data_pages, map_homes, patches: copy patches.first_items(room) }
+  expect decode(root.encode(geometry), geometry) == root
+}
+
+test "a root with any bit wrong is rejected" {
+  for bit in 0..128 {
+    var bytes = sample().encode(small)
+    bytes[bit / 8] ^= u8(1) << (bit % 8)
+    expect decode(bytes, small) is none
+  }
+}
+
+test "a blank page isn't a root, and nor is one from another size of card" {
+  expect decode(List.filled(16, each(u8(0), u8(0xff))), small) is none
+  expect decode(sample().encode(small), Geometry { ..small, page_count: 65 }) is none
+}
+
+test "a root whose counts don't fit its page is rejected, even with a good checksum" {
+  var bytes: List<u8> = [0, each(u8(20), u8(255)), 3]
+  bytes.grow_to(12, 0)
+  bytes.put_le32(checksum(bytes, small))
+  expect decode(bytes, small) is none
+}
+
+test "each generation follows the one before in the other page, even where they wrap" {
+  for generation in 0..256 {
+    earlier = Root { ..sample(), generation: u8(generation) }
+    later = Root { ..sample(), generation: u8((generation + 1) % 256) }
+    expect later.follows(earlier) and not earlier.follows(later)
+    expect later.page() == earlier.next_page() and later.page() != earlier.page()
+  }
+}
+
+test patch_room {
+  4, 32  => 7
+  9, 16  => 0
+  10, 16 => none
+}
