@@ -1,0 +1,129 @@
+// A run of bytes on the card, whose changes become current all at once.
+//
+// The bytes are cut into data pages, numbered from 0, and the map's pages are numbered after those.
+// Each is kept in some page of the card, called its home. The map holds the home of each data page,
+// and the root holds the home of each map page. Any card page that's neither a home nor a root is
+// spare.
+
+import ../chip { Chip, Geometry }
+import ../problem { Problem, Shortage }
+import ./root as roots { Root, map_pages_for, patch_room, root_pages }
+
+pub type Volume { pub readonly geometry: Geometry, root: Root, homes: List<u8> }
+
+// Fills a blank card with `contents`, which are whole pages. The root is written last, so a card
+// that's pulled early is still blank.
+pub fn format(contents: [u8], spare_pages: Size) {
+  geometry = Chip.describe()
+  page_size = geometry.page_size
+  data_pages = contents.size / page_size
+  check_fit(geometry, data_pages, spare_pages)
+  if read_root(0, geometry) is not none or read_root(1, geometry) is not none {
+    fail Problem.already_formatted
+  }
+
+  map_pages = map_pages_for(data_pages, page_size)
+  homes = List.filled_by(data_pages + map_pages, page => u8(root_pages + page))
+  var pages = concat([contents, homes[..data_pages]])
+  pages.grow_to(homes.size * page_size, 0)
+  for page, home in homes {
+    write_page(home, pages[page * page_size..(page + 1) * page_size])
+  }
+
+  map_homes = copy homes[data_pages..]
+  root = Root { generation: 0, data_pages: u8(data_pages), map_homes, patches: [] }
+  write_root(root.page(), root.encode(geometry))
+}
+
+pub fn check_fit(geometry: Geometry, data_pages: Size, spare_pages: Size) {
+  map_pages = map_pages_for(data_pages, geometry.page_size)
+  needed = root_pages + map_pages + data_pages + spare_pages
+  if needed > geometry.page_count {
+    fail Problem.card_too_small(Shortage { needed, available: geometry.page_count })
+  }
+
+  if patch_room(map_pages, geometry.page_size) is none { fail Problem.pages_too_small }
+}
+
+// Makes the card blank. The current root goes last, or a pull could bring back the one before it.
+pub fn erase() {
+  geometry = Chip.describe()
+  first = read_root(0, geometry)
+  second = read_root(1, geometry)
+  last_page = newer_root(first, second)?.page() else 0
+  blank = List.filled(geometry.page_size, u8(0))
+  write_page(1 - last_page, blank)
+  write_root(last_page, blank)
+}
+
+// Reads the root and the map. Data pages are only read when they're needed.
+pub fn open() -> Volume {
+  geometry = Chip.describe()
+  root = current_root(geometry)
+  check_homes(root.map_homes, geometry)
+
+  var homes = List<u8>()
+  for home in root.map_homes { homes.extend(read_page(home, geometry)) }
+  homes.truncate(root.data_pages)
+  homes.extend(root.map_homes)
+  check_homes(homes, geometry)
+  Volume { geometry, root, homes }
+}
+
+fn current_root(geometry: Geometry) -> Root {
+  first = read_root(0, geometry)
+  second = read_root(1, geometry)
+  if first is none and second is none { fail Problem.not_formatted }
+  newer_root(first, second) else fail Problem.damaged
+}
+
+// Returns none if there's no root, or there are two and neither follows the other.
+fn newer_root(first: Root?, second: Root?) -> Root? {
+  a = first else return second
+  b = second else return a
+  if a.follows(b) { a } else if b.follows(a) { b } else { none }
+}
+
+fn read_root(page: Size, geometry: Geometry) -> Root? {
+  root = try roots.decode(read_page(page, geometry), geometry)
+  if root.page() == page { root } else { none }
+}
+
+fn check_homes(homes: [u8], geometry: Geometry) {
+  var is_taken = [false; 256]
+  for home in homes {
+    if home < root_pages or home >= geometry.page_count or is_taken[home] { fail Problem.damaged }
+    is_taken[home] = true
+  }
+}
+
+pub fn Volume.size(self) -> Size { Int(@root.data_pages) * @geometry.page_size }
+
+pub fn Volume.read(self, start: Size, size: Size) -> List<u8> {
+  require start + size <= @size()
+
+  var bytes = List<u8>()
+  bytes.reserve(size)
+  while bytes.size < size {
+    page = (start + bytes.size) / @geometry.page_size
+    offset = (start + bytes.size) % @geometry.page_size
+    bytes.extend(read_page(@homes[page], @geometry)[offset..].first_items(size - bytes.size))
+  }
+
+  bytes
+}
+
+fn read_page(page: Size, geometry: Geometry) -> List<u8> {
+  var bytes = List.filled(geometry.page_size, u8(0))
+  Chip.read(page, edit bytes) catch _ { fail Problem.pulled }
+  bytes
+}
+
+fn write_page(page: Size, bytes: [u8]) {
+  Chip.write(page, bytes) catch _ { fail Problem.pulled }
+}
+
+// This is the one write that changes what the card shows.
+fn write_root(page: Size, bytes: [u8]) {
+  Chip.write(page, bytes) catch _ { fail Problem.unconfirmed }
+}
