@@ -7,6 +7,9 @@ pub type Problem =
   | damaged
   | card_too_small(Shortage)
   | pages_too_small
+  | over_allowance(Shortage)
+  | too_few_spare_pages(Shortage)
+  | card_changed  // Another tap was committed while this one was open.
 
 pub data Shortage { needed: Int, available: Int }
 
@@ -21,6 +24,11 @@ Problem is Shown {
       :card_too_small(pages) =>
         "the layout needs {pages.needed} pages, and the card has {pages.available}"
       :pages_too_small => "the card's pages are too small to keep track of so many of them"
+      :over_allowance(writes) =>
+        "the update needs {writes.needed} page writes, and the tap allows {writes.available}"
+      :too_few_spare_pages(pages) =>
+        "the update needs {pages.needed} spare pages, and the card has {pages.available}"
+      :card_changed => "another tap changed the card during this one"
     }
   }
 }

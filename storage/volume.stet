@@ -4,12 +4,25 @@
 // Each is kept in some page of the card, called its home. The map holds the home of each data page,
 // and the root holds the home of each map page. Any card page that's neither a home nor a root is
 // spare.
+//
+// A commit copies changed pages to spare ones, and then writes a root that makes those their homes.
+// The old homes are spare from then on, so nothing ever has to be copied back.
+
+part commit
 
 import ../chip { Chip, Geometry }
 import ../problem { Problem, Shortage }
 import ./root as roots { Root, map_pages_for, patch_room, root_pages }
 
-pub type Volume { pub readonly geometry: Geometry, root: Root, homes: List<u8> }
+// A page in memory, as its home holds it and as this tap wants it.
+type Draft { stored: List<u8>, wanted: List<u8> }
+
+pub type Volume {
+  pub readonly geometry: Geometry,
+  root: Root,
+  homes: List<u8>,
+  drafts: Map<Size, Draft>,
+}
 
 // Fills a blank card with `contents`, which are whole pages. The root is written last, so a card
 // that's pulled early is still blank.
@@ -62,12 +75,17 @@ pub fn open() -> Volume {
   root = current_root(geometry)
   check_homes(root.map_homes, geometry)
 
-  var homes = List<u8>()
-  for home in root.map_homes { homes.extend(read_page(home, geometry)) }
+  var homes = List<u8>(), drafts = Map<Size, Draft>()
+  for index, home in root.map_homes {
+    draft = read_draft(home, geometry)
+    homes.extend(draft.wanted)
+    drafts[Int(root.data_pages) + index] = draft
+  }
+
   homes.truncate(root.data_pages)
   homes.extend(root.map_homes)
   check_homes(homes, geometry)
-  Volume { geometry, root, homes }
+  Volume { geometry, root, homes, drafts }
 }
 
 fn current_root(geometry: Geometry) -> Root {
@@ -99,18 +117,58 @@ fn check_homes(homes: [u8], geometry: Geometry) {
 
 pub fn Volume.size(self) -> Size { Int(@root.data_pages) * @geometry.page_size }
 
+// Returns the bytes as they'll be if this tap is committed.
 pub fn Volume.read(self, start: Size, size: Size) -> List<u8> {
-  require start + size <= @size()
-
   var bytes = List<u8>()
   bytes.reserve(size)
-  while bytes.size < size {
-    page = (start + bytes.size) / @geometry.page_size
-    offset = (start + bytes.size) % @geometry.page_size
-    bytes.extend(read_page(@homes[page], @geometry)[offset..].first_items(size - bytes.size))
+  for page in @first_page(start)..@end_page(start, size) {
+    offset = start + bytes.size - page * @geometry.page_size
+    if @drafts.get(page) is some(draft) {
+      bytes.extend(draft.wanted[offset..].first_items(size - bytes.size))
+    } else {
+      bytes.extend(read_page(@homes[page], @geometry)[offset..].first_items(size - bytes.size))
+    }
   }
 
   bytes
+}
+
+// Brings these bytes into memory, after which reading or writing them can't fail.
+pub fn Volume.load(edit self, start: Size, size: Size) {
+  for page in @first_page(start)..@end_page(start, size) { @load_page(page) }
+}
+
+// Changes bytes in memory only. If it fails, it has changed none.
+pub fn Volume.write(edit self, start: Size, bytes: [u8]) {
+  @load(start, bytes.size)
+  var done = 0
+  for page in @first_page(start)..@end_page(start, bytes.size) {
+    offset = start + done - page * @geometry.page_size
+    part = bytes[done..].first_items(@geometry.page_size - offset)
+    @draft(page).wanted[offset..offset + part.size].copy_from(part)
+    done += part.size
+  }
+}
+
+fn Volume.first_page(self, start: Size) -> Size { start / @geometry.page_size }
+
+fn Volume.end_page(self, start: Size, size: Size) -> Size {
+  require start + size <= @size()
+
+  if size == 0 { @first_page(start) } else { (start + size).ceil_div(@geometry.page_size) }
+}
+
+fn Volume.load_page(edit self, page: Size) {
+  if not @drafts.has(page) { @drafts[page] = read_draft(@homes[page], @geometry) }
+}
+
+fn Volume.draft(self, page: Size) -> edit Draft {
+  @drafts.get(page) else panic("the page was loaded")
+}
+
+fn read_draft(home: u8, geometry: Geometry) -> Draft {
+  stored = read_page(home, geometry)
+  Draft { stored, wanted: stored }
 }
 
 fn read_page(page: Size, geometry: Geometry) -> List<u8> {

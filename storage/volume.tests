@@ -86,3 +86,113 @@ test "two roots that aren't neighbors are damaged, and can still be erased" {
   with Chip = edit card { erase() }
   expect shown(card) is none
 }
+
+type Start = Int where 0 <= it < 320
+data Change { start: Start, bytes: List<u8> }
+
+fn Change.fitted(self) -> [u8] { @bytes.first_items(320 - @start) }
+
+fn apply(changes: [Change], allowance: Size = 99) -> Outcome {
+  var volume = open()
+  for change in changes { volume.write(change.start, change.fitted()) }
+  volume.commit(allowance)
+}
+
+fn changed(contents: [u8], changes: [Change]) -> List<u8> {
+  var bytes = copy contents
+  for change in changes {
+    for at, byte in change.fitted() { bytes[change.start + at] = byte }
+  }
+
+  bytes
+}
+
+fn fill(start: Start, size: Size, byte: u8) -> Change {
+  Change { start, bytes: List.filled(size, byte) }
+}
+
+// This has a spare for every page.
+const roomy = Geometry { page_size: 16, page_count: 46 }
+
+type Taps = List<List<Change>> where it.size <= 8
+
+test "a pull during any call shows all of a tap's changes or none" (taps: Taps, tear: Tear) {
+  var card = formatted(roomy), before = first_contents()
+  for changes in taps {
+    after = changed(before, changes)
+    var calls = 0
+    loop {
+      var pulled = copy card
+      pulled.pull_after(calls, tear)
+      _ = with Chip = edit pulled { apply(changes) } catch problem {
+        expect problem is :pulled | :unconfirmed
+        expect shown(pulled) == before or (problem == :unconfirmed and shown(pulled) == after)
+        calls += 1
+        continue
+      }
+
+      card = pulled
+      card.present()
+      break
+    }
+
+    expect shown(card) == after
+    before = after
+  }
+}
+
+test "a tap reads its own changes, and the card doesn't show them yet" with Chip = formatted() {
+  var volume = open()
+  volume.write(15, [200, 201])
+  expect volume.read(14, 4) == [14, 200, 201, 17]
+  expect open().read(14, 4) == [14, 15, 16, 17]
+}
+
+test "a tap that changes nothing needs no allowance" with Chip = formatted() {
+  expect apply([fill(5, 1, 5)], 0).writes == 0
+}
+
+test "an update is refused untouched if it's one write over the allowance" with Chip = formatted() {
+  writes = Chip.writes
+  expect apply([fill(0, 64, 255)], 5) fails :over_allowance(Shortage { needed: 6, available: 5 })
+  expect Chip.writes == writes
+  expect apply([fill(0, 64, 255)], 6).writes == 6 and Chip.writes == writes + 6
+}
+
+test "an update is refused untouched if it's one spare page short" with Chip = formatted() {
+  writes = Chip.writes
+  expect apply([fill(0, 256, 255)]) fails :too_few_spare_pages(Shortage {
+    needed: 17,
+    available: 16,
+  })
+
+  expect Chip.writes == writes
+
+  // The same spares serve every tap, and the generation wraps along the way.
+  for byte in 0..300 { expect apply([fill(0, 240, u8(byte % 2))]).writes == 17 }
+  expect open().read(239, 2) == [1, 240]
+}
+
+test "of two taps that overlap, the one that commits second is refused" with Chip = formatted() {
+  var slow = open()
+  slow.write(0, List.filled(16, u8(1)))
+  _ = apply([fill(32, 16, 2)])
+  expect slow.commit(99) fails :card_changed
+  expect open().read(0, 320) == changed(first_contents(), [fill(32, 16, 2)])
+}
+
+test "a card that's pulled while it's erased never goes back to an older state" {
+  var card = formatted()
+  for tap in 0..each(1, 2) {
+    _ = with Chip = edit card { apply([fill(0, 16, u8(tap))]) }
+  }
+
+  before = shown(card)
+  card.pull_after(each(0..5), each(tears))
+  with Chip = edit card { erase() } catch problem {
+    expect shown(card) == before or (problem == :unconfirmed and shown(card) is none)
+    return
+  }
+
+  expect shown(card) is none
+}
