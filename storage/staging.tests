@@ -1,0 +1,73 @@
+import random
+
+fn page(number: Size, patches: Size, is_map_byte_patched: Bool = false) -> DataPage {
+  DataPage { number, patches, is_map_byte_patched }
+}
+
+fn one_group(map_patches: Size, pages: List<DataPage>) -> List<Group> {
+  [Group { map_page: 99, map_patches, pages }]
+}
+
+test "changes that fit in the root copy nothing" {
+  expect cheapest(one_group(2, [page(0, 3), page(1, 2)]), 7) == []
+}
+
+test "a large change is copied, and a small one beside it is patched" {
+  expect cheapest(one_group(0, [page(0, 2), page(1, 16)]), 7) == [1]
+}
+
+test "a map page is copied when its patches fill the root" {
+  expect cheapest(one_group(7, [page(0, 16)]), 7) == [0, 99]
+  expect cheapest(one_group(7, [page(0, 1)]), 7) == [99]
+}
+
+test "with no room at all, each page is copied along with its map page" {
+  expect cheapest(one_group(0, [page(0, 1), page(1, 1)]), 0) == [0, 1, 99]
+}
+
+// This counts the patches one page at a time, from the description at the top of staging.stet.
+fn patches_left(groups: [Group], copied: [Size]) -> Int {
+  var patches = 0
+  for group in groups {
+    is_map_copied = copied.has(group.map_page)
+    if not is_map_copied { patches += group.map_patches }
+    for each in group.pages {
+      if not copied.has(each.number) {
+        patches += each.patches
+      } else if not is_map_copied and not each.is_map_byte_patched {
+        patches += 1
+      }
+    }
+  }
+
+  patches
+}
+
+// There are three map pages, numbered 0 to 2, and up to six data pages.
+fn random_groups(edit rng: random.Rng) -> List<Group> {
+  var groups = List.filled_by(3, map_page => Group { map_page, map_patches: 0, pages: [] })
+  for edit group in groups { group.map_patches = rng.below(3) }
+  for number in 3..3 + rng.below(7) {
+    edit group = groups[rng.below(3)]
+    is_map_byte_patched = rng.chance(0.4)
+    if is_map_byte_patched { group.map_patches += 1 }
+    group.pages.push(page(number, 1 + rng.below(5), is_map_byte_patched))
+  }
+
+  groups
+}
+
+test "no other set of pages is cheaper" (seed: u64) {
+  var rng = random.new(seed)
+  groups = random_groups(edit rng)
+  costs = List.filled_by(1 << 9, set => {
+    copied = List<Size>.filled_by(9, number => number).filter(number => (set >> number) & 1 == 1)
+    (copied.size, patches_left(groups, copied))
+  })
+
+  for room in 0..20 {
+    copied = cheapest(groups, room)
+    expect Set.of(copied).size == copied.size
+    expect (copied.size, patches_left(groups, copied)) == costs.filter(cost => cost.1 <= room).min()
+  }
+}
