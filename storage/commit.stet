@@ -9,12 +9,13 @@ pub data Outcome { writes: Size, copied: List<Size> }
 type Staged { home: u8, bytes: List<u8> }
 
 pub fn Volume.commit(take self, allowance: Size) -> Outcome {
-  copied = @pages_to_copy()
-  if copied.is_empty() { return Outcome { writes: 0, copied } }
+  patches = @differences()
+  if patches == @root.patches { return Outcome { writes: 0, copied: [] } }
 
   // If another tap has been committed since this one began, its pages would pass for spare ones.
   if current_root(@geometry) != @root { fail Problem.card_changed }
 
+  copied = @pages_to_copy(patches)
   writes = copied.size + 1
   if writes > allowance {
     fail Problem.over_allowance(Shortage { needed: writes, available: allowance })
@@ -28,35 +29,71 @@ pub fn Volume.commit(take self, allowance: Size) -> Outcome {
   var root = Root { ..@root, generation: @root.generation +% 1 }
   var staged = List<Staged>()
   for index, page in copied {
-    staged.push(Staged { home: spares[index], bytes: @draft(page).wanted })
-    if page < root.data_pages {
-      @draft(@map_page_of(page)).wanted[page % @geometry.page_size] = spares[index]
-    } else {
-      root.map_homes[page - root.data_pages] = spares[index]
-    }
+    staged.push(Staged { home: spares[index], bytes: @move_page(page, spares[index], edit root) })
   }
 
+  root.patches = @differences()
   root_bytes = root.encode(@geometry)
   for page in staged { write_page(page.home, page.bytes) }
   write_root(@root.next_page(), root_bytes)
   Outcome { writes, copied }
 }
 
-// The pages are in order, so each map page comes after the data pages whose new homes it holds.
-fn Volume.pages_to_copy(self) -> List<Size> {
-  var pages = List<Size>()
+// Returns a patch for each byte that differs from what its page's home holds, in order.
+fn Volume.differences(self) -> List<Patch> {
+  var patches = @root.patches.filter(patch => not @drafts.has(patch.page))
   for page, draft in @drafts {
-    if draft.wanted != draft.stored {
-      pages.push(page)
-      pages.push_unique(@map_page_of(page))
+    if draft.wanted == draft.stored { continue }
+    for offset, value in draft.wanted {
+      if value != draft.stored[offset] {
+        patches.push(Patch { page: u8(page), offset: u8(offset), value })
+      }
     }
   }
 
-  pages.sorted()
+  patches.sort_by(patch => patch.page)
+  patches
 }
 
-fn Volume.map_page_of(self, data_page: Size) -> Size {
-  Int(@root.data_pages) + data_page / @geometry.page_size
+fn Volume.pages_to_copy(self, patches: [Patch]) -> List<Size> {
+  room = patch_room(@root.map_homes.size, @geometry.page_size) else panic("the root was decoded")
+  staging.cheapest(@groups(patches), room)
+}
+
+fn Volume.groups(self, patches: [Patch]) -> List<Group> {
+  data_pages = Int(@root.data_pages)
+  var groups = List.filled_by(@root.map_homes.size, index => {
+    Group { map_page: data_pages + index, map_patches: 0, pages: [] }
+  })
+
+  for run in patches.chunks_by(patch => patch.page) {
+    number = Int(run[0].page)
+    if number >= data_pages {
+      groups[number - data_pages].map_patches = run.size
+    } else {
+      edit group = groups[number / @geometry.page_size]
+      stored_home = @draft(group.map_page).stored[number % @geometry.page_size]
+      is_map_byte_patched = stored_home != @homes[number]
+      group.pages.push(DataPage { number, patches: run.size, is_map_byte_patched })
+    }
+  }
+
+  groups
+}
+
+// Notes a page's new home in the map or in the next root, and returns the bytes to write there.
+fn Volume.move_page(edit self, page: Size, home: u8, edit next_root: Root) -> List<u8> {
+  @load_page(page)
+  data_pages = Int(@root.data_pages)
+  if page >= data_pages {
+    next_root.map_homes[page - data_pages] = home
+  } else {
+    @draft(data_pages + page / @geometry.page_size).wanted[page % @geometry.page_size] = home
+  }
+
+  edit draft = @draft(page)
+  draft.stored.copy_from(draft.wanted)
+  draft.wanted
 }
 
 fn spare_pages(homes: [u8], geometry: Geometry) -> List<u8> {

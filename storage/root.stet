@@ -44,6 +44,13 @@ pub fn Root.next_page(self) -> Size { 1 - @page() }
 
 pub fn Root.follows(self, earlier: Root) -> Bool { @generation == earlier.generation +% 1 }
 
+// Brings a page up to date, given the bytes that its home holds.
+pub fn Root.patch(self, page: Size, edit bytes: [u8]) {
+  for patch in @patches {
+    if patch.page == page { bytes[patch.offset] = patch.value }
+  }
+}
+
 pub fn Root.encode(self, geometry: Geometry) -> List<u8> {
   require patch_room(@map_homes.size, geometry.page_size) is some(room) and @patches.size <= room
 

@@ -6,13 +6,15 @@
 // spare.
 //
 // A commit copies changed pages to spare ones, and then writes a root that makes those their homes.
-// The old homes are spare from then on, so nothing ever has to be copied back.
+// The old homes are spare from then on, so nothing ever has to be copied back. A few changed bytes
+// can skip the copy and stay in the root, as patches that are laid over a page when it's read.
 
 part commit
 
 import ../chip { Chip, Geometry }
 import ../problem { Problem, Shortage }
-import ./root as roots { Root, map_pages_for, patch_room, root_pages }
+import ./root as roots { Patch, Root, map_pages_for, patch_room, root_pages }
+import ./staging { DataPage, Group }
 
 // A page in memory, as its home holds it and as this tap wants it.
 type Draft { stored: List<u8>, wanted: List<u8> }
@@ -74,12 +76,17 @@ pub fn open() -> Volume {
   geometry = Chip.describe()
   root = current_root(geometry)
   check_homes(root.map_homes, geometry)
+  pages = Int(root.data_pages) + root.map_homes.size
+  if root.patches.any(patch => patch.page >= pages or patch.offset >= geometry.page_size) {
+    fail Problem.damaged
+  }
 
   var homes = List<u8>(), drafts = Map<Size, Draft>()
   for index, home in root.map_homes {
-    draft = read_draft(home, geometry)
+    page = Int(root.data_pages) + index
+    draft = read_draft(page, home, root, geometry)
     homes.extend(draft.wanted)
-    drafts[Int(root.data_pages) + index] = draft
+    drafts[page] = draft
   }
 
   homes.truncate(root.data_pages)
@@ -126,7 +133,9 @@ pub fn Volume.read(self, start: Size, size: Size) -> List<u8> {
     if @drafts.get(page) is some(draft) {
       bytes.extend(draft.wanted[offset..].first_items(size - bytes.size))
     } else {
-      bytes.extend(read_page(@homes[page], @geometry)[offset..].first_items(size - bytes.size))
+      var current = read_page(@homes[page], @geometry)
+      @root.patch(page, edit current)
+      bytes.extend(current[offset..].first_items(size - bytes.size))
     }
   }
 
@@ -159,16 +168,20 @@ fn Volume.end_page(self, start: Size, size: Size) -> Size {
 }
 
 fn Volume.load_page(edit self, page: Size) {
-  if not @drafts.has(page) { @drafts[page] = read_draft(@homes[page], @geometry) }
+  if not @drafts.has(page) {
+    @drafts[page] = read_draft(page, @homes[page], @root, @geometry)
+  }
 }
 
 fn Volume.draft(self, page: Size) -> edit Draft {
   @drafts.get(page) else panic("the page was loaded")
 }
 
-fn read_draft(home: u8, geometry: Geometry) -> Draft {
+fn read_draft(page: Size, home: u8, root: Root, geometry: Geometry) -> Draft {
   stored = read_page(home, geometry)
-  Draft { stored, wanted: stored }
+  var wanted = copy stored
+  root.patch(page, edit wanted)
+  Draft { stored, wanted }
 }
 
 fn read_page(page: Size, geometry: Geometry) -> List<u8> {

@@ -117,7 +117,9 @@ const roomy = Geometry { page_size: 16, page_count: 46 }
 type Taps = List<List<Change>> where it.size <= 8
 
 test "a pull during any call shows all of a tap's changes or none" (taps: Taps, tear: Tear) {
-  var card = formatted(roomy), before = first_contents()
+  // A root of each size has room for 2, 8 and 18 patches.
+  var card = formatted(Geometry { ..roomy, page_size: each(16, 32, 64) })
+  var before = first_contents()
   for changes in taps {
     after = changed(before, changes)
     var calls = 0
@@ -195,4 +197,29 @@ test "a card that's pulled while it's erased never goes back to an older state" 
   }
 
   expect shown(card) is none
+}
+
+test "a few bytes ride in the root, and stay there over later taps" with Chip = formatted() {
+  expect apply([fill(3, 1, 200)], 1) == Outcome { writes: 1, copied: [] }
+  expect apply([fill(300, 1, 201)], 1) == Outcome { writes: 1, copied: [] }
+  expect apply([fill(3, 1, 202)], 1) == Outcome { writes: 1, copied: [] }
+  expect open().read(0, 320) == changed(first_contents(), [fill(3, 1, 202), fill(300, 1, 201)])
+}
+
+test "a byte that's put back gives up its patch" with Chip = formatted() {
+  _ = apply([fill(3, 1, 200)])
+  expect apply([fill(3, 1, 3)]).writes == 1 and open().root.patches == []
+}
+
+test "a copied page's new home rides in the root, until the root is full" with Chip = formatted() {
+  expect apply([fill(0, 16, 200)]).copied == [0]
+  expect apply([fill(16, 16, 200)]).copied == [1]
+  expect apply([fill(32, 16, 200)]).copied == [2, 20]
+  expect open().root.patches == []
+}
+
+test "a patch outside the volume is damage" {
+  patch = each(Patch { page: 22, offset: 0, value: 0 }, Patch { page: 0, offset: 16, value: 0 })
+  root = Root { generation: 1, data_pages: 20, map_homes: [22, 23], patches: [patch] }
+  expect shown(with_page(formatted(), 1, root.encode(small))) fails :damaged
 }
