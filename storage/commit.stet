@@ -13,10 +13,15 @@ pub fn Volume.commit(take self, allowance: Size) -> Outcome {
   if patches == @root.patches { return Outcome { writes: 0, copied: [] } }
 
   // If another tap has been committed since this one began, its pages would pass for spare ones.
-  if current_root(@geometry) != @root { fail Problem.card_changed }
+  slots = read_slots(@geometry)
+  if slots.current() != @root { fail Problem.card_changed }
 
   copied = @pages_to_copy(patches)
-  writes = copied.size + 1
+
+  // A torn root may be only a bit short of whole, and another torn write could finish it. So it's
+  // cleared before the spares that it names are reused.
+  must_clear = not copied.is_empty() and slots.pages[@root.next_page()] is :torn
+  writes = Int(must_clear) + copied.size + 1
   if writes > allowance {
     fail Problem.over_allowance(Shortage { needed: writes, available: allowance })
   }
@@ -34,6 +39,7 @@ pub fn Volume.commit(take self, allowance: Size) -> Outcome {
 
   root.patches = @differences()
   root_bytes = root.encode(@geometry)
+  if must_clear { write_page(@root.next_page(), blank_page(@geometry)) }
   for page in staged { write_page(page.home, page.bytes) }
   write_root(@root.next_page(), root_bytes)
   Outcome { writes, copied }

@@ -33,9 +33,8 @@ pub fn format(contents: [u8], spare_pages: Size) {
   page_size = geometry.page_size
   data_pages = contents.size / page_size
   check_fit(geometry, data_pages, spare_pages)
-  if read_root(0, geometry) is not none or read_root(1, geometry) is not none {
-    fail Problem.already_formatted
-  }
+  if not read_slots(geometry).is_unformatted() { fail Problem.already_formatted }
+  for page in 0..root_pages { write_page(page, blank_page(geometry)) }
 
   map_pages = map_pages_for(data_pages, page_size)
   homes = List.filled_by(data_pages + map_pages, page => u8(root_pages + page))
@@ -63,18 +62,17 @@ pub fn check_fit(geometry: Geometry, data_pages: Size, spare_pages: Size) {
 // Makes the card blank. The current root goes last, or a pull could bring back the one before it.
 pub fn erase() {
   geometry = Chip.describe()
-  first = read_root(0, geometry)
-  second = read_root(1, geometry)
-  last_page = newer_root(first, second)?.page() else 0
-  blank = List.filled(geometry.page_size, u8(0))
-  write_page(1 - last_page, blank)
-  write_root(last_page, blank)
+  last_page = read_slots(geometry).current()?.page() else 0
+  write_page(1 - last_page, blank_page(geometry))
+  write_root(last_page, blank_page(geometry))
 }
 
 // Reads the root and the map. Data pages are only read when they're needed.
 pub fn open() -> Volume {
   geometry = Chip.describe()
-  root = current_root(geometry)
+  slots = read_slots(geometry)
+  if slots.is_unformatted() { fail Problem.not_formatted }
+  root = slots.current() else fail Problem.damaged
   check_homes(root.map_homes, geometry)
   pages = Int(root.data_pages) + root.map_homes.size
   if root.patches.any(patch => patch.page >= pages or patch.offset >= geometry.page_size) {
@@ -95,23 +93,29 @@ pub fn open() -> Volume {
   Volume { geometry, root, homes, drafts }
 }
 
-fn current_root(geometry: Geometry) -> Root {
-  first = read_root(0, geometry)
-  second = read_root(1, geometry)
-  if first is none and second is none { fail Problem.not_formatted }
-  newer_root(first, second) else fail Problem.damaged
+// What the two root pages hold.
+type Slot = blank | torn | whole(Root)
+type Slots { pages: [Slot; root_pages] }
+
+fn read_slots(geometry: Geometry) -> Slots {
+  Slots { pages: [read_slot(0, geometry), read_slot(1, geometry)] }
 }
+
+fn read_slot(page: Size, geometry: Geometry) -> Slot {
+  bytes = read_page(page, geometry)
+  if roots.decode(bytes, geometry) is some(root) and root.page() == page { return :whole(root) }
+  if bytes.all(byte => byte == 0) { :blank } else { :torn }
+}
+
+fn Slots.is_unformatted(self) -> Bool { not @pages.any(slot => slot is :whole(_)) }
 
 // Returns none if there's no root, or there are two and neither follows the other.
-fn newer_root(first: Root?, second: Root?) -> Root? {
-  a = first else return second
-  b = second else return a
-  if a.follows(b) { a } else if b.follows(a) { b } else { none }
-}
-
-fn read_root(page: Size, geometry: Geometry) -> Root? {
-  root = try roots.decode(read_page(page, geometry), geometry)
-  if root.page() == page { root } else { none }
+fn Slots.current(self) -> Root? {
+  match (@pages[0], @pages[1]) {
+    (:whole(a), :whole(b)) => if a.follows(b) { a } else if b.follows(a) { b } else { none }
+    (:whole(root), _) | (_, :whole(root)) => root
+    else => none
+  }
 }
 
 fn check_homes(homes: [u8], geometry: Geometry) {
@@ -184,8 +188,10 @@ fn read_draft(page: Size, home: u8, root: Root, geometry: Geometry) -> Draft {
   Draft { stored, wanted }
 }
 
+fn blank_page(geometry: Geometry) -> List<u8> { List.filled(geometry.page_size, u8(0)) }
+
 fn read_page(page: Size, geometry: Geometry) -> List<u8> {
-  var bytes = List.filled(geometry.page_size, u8(0))
+  var bytes = blank_page(geometry)
   Chip.read(page, edit bytes) catch _ { fail Problem.pulled }
   bytes
 }

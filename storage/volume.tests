@@ -223,3 +223,36 @@ test "a patch outside the volume is damage" {
   root = Root { generation: 1, data_pages: 20, map_homes: [22, 23], patches: [patch] }
   expect shown(with_page(formatted(), 1, root.encode(small))) fails :damaged
 }
+
+// A root that lacks only one bit could be finished by the start of any later write to its page.
+test "a nearly whole root can't come back once its spare pages have been reused" {
+  var first = formatted()
+  _ = with Chip = edit first { apply([fill(0, 16, 201)]) }
+  whole_root = copy first.memory[16..32]
+  var torn_root = copy whole_root
+  torn_root[15] ^= 1
+
+  var card = with_page(first, 1, torn_root)
+  card.pull_after(each(0..12), :old_bytes)
+  _ = with Chip = edit card { apply([fill(32, 16, 202)]) } catch _ {
+    if card.memory[16..32] == torn_root {
+      card.present()
+      expect shown(with_page(card, 1, whole_root)) == shown(first)
+    }
+
+    return
+  }
+
+  expect shown(card) == changed(first_contents(), [fill(32, 16, 202)])
+}
+
+test "clearing a torn root counts against the allowance, and only a copy needs it" {
+  with Chip = with_page(formatted(), 1, List.filled(16, u8(7))) {
+    expect apply([fill(0, 16, 200)], 2) fails :over_allowance(Shortage { needed: 3, available: 2 })
+    expect if each(true, false) {
+      apply([fill(0, 16, 200)], 3).writes == 3
+    } else {
+      apply([fill(0, 1, 200)], 1).writes == 1
+    }
+  }
+}
