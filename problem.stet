@@ -5,6 +5,8 @@ pub type Problem =
   | not_formatted
   | already_formatted
   | damaged
+  | bad_name(Text)
+  | duplicate_name(Text)
   | card_too_small(Shortage)
   | pages_too_small
   | over_allowance(Shortage)
@@ -21,6 +23,8 @@ Problem is Shown {
       :not_formatted => "the card isn't formatted"
       :already_formatted => "the card is already formatted"
       :damaged => "the card's own records are damaged"
+      :bad_name(name) => "the name '{name}' is empty or has a slash"
+      :duplicate_name(name) => "'{name}' is in the layout twice"
       :card_too_small(pages) =>
         "the layout needs {pages.needed} pages, and the card has {pages.available}"
       :pages_too_small => "the card's pages are too small to keep track of so many of them"

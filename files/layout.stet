@@ -1,0 +1,104 @@
+// Decides where each file goes in the volume.
+//
+//   4 bytes   the directory's start and size
+//   4 each    the counters
+//   2 each    the cyclic files' positions
+//             the directory
+//             less than a page of padding
+//             the records, which end where the last page does
+//
+// Nearly every tap changes a counter or a position, so those are together, and one copied page
+// takes all of their patches. Numbers are little-endian.
+
+import ../chip { PageSize }
+import ../problem { Problem }
+import ./directory { Folder, Kind, Records }
+
+pub const header_size = 4
+pub const counter_size = 4
+pub const position_size = 2
+
+pub data Area { start: Size, records: Records }
+
+// A cyclic file and a counter also have the address of their number.
+pub type Place = fixed(Area) | cyclic(Area, Size) | counter(Size)
+
+pub data Layout { places: Map<Text, Place>, directory_start: Size, file_bytes: Size, pages: Size }
+
+pub fn Area.record_start(self, slot: Size) -> Size {
+  require slot < @records.count
+
+  @start + slot * @records.size
+}
+
+pub fn arrange(folders: [Folder], directory_size: Size, page_size: PageSize) -> Layout {
+  var files = by_path(folders)
+  counter_bytes = counter_size * files.count(((_, kind)) => kind is :counter)
+  position_bytes = position_size * files.count(((_, kind)) => kind is :cyclic(_))
+  record_bytes = files.sum(((_, kind)) => records_of(kind)?.total_size() else 0)
+  directory_start = header_size + counter_bytes + position_bytes
+  pages = (directory_start + directory_size + record_bytes).ceil_div(page_size)
+
+  // Going down from the end with the best aligned sizes first aligns every file with no padding.
+  // So a record whose size divides a page never lies across two.
+  files.sort_by(((_, kind)) => -(records_of(kind)?.size else 1).gcd(page_size))
+  var places = Map<Text, Place>(), start = pages * page_size
+  var next_counter = header_size, next_position = header_size + counter_bytes
+  for (path, kind) in take files {
+    if places.has(path) { fail Problem.duplicate_name(path) }
+    places[path] = match kind {
+      :fixed(records) => {
+        start -= records.total_size()
+        :fixed(Area { start, records })
+      }
+      :cyclic(records) => {
+        start -= records.total_size()
+        next_position += position_size
+        :cyclic(Area { start, records }, next_position - position_size)
+      }
+      :counter => {
+        next_counter += counter_size
+        :counter(next_counter - counter_size)
+      }
+    }
+  }
+
+  Layout { places, directory_start, file_bytes: counter_bytes + record_bytes, pages }
+}
+
+fn by_path(folders: [Folder]) -> List<(Text, Kind)> {
+  var files = List<(Text, Kind)>(), folder_names = Set<Text>()
+  for folder in folders {
+    check_name(folder.name)
+    if not folder_names.add(folder.name) { fail Problem.duplicate_name(folder.name) }
+    for file in folder.files {
+      check_name(file.name)
+      files.push(("{folder.name}/{file.name}", file.kind))
+    }
+  }
+
+  files
+}
+
+// A slash in a name could give two files the same path.
+fn check_name(name: Str) {
+  if name.is_empty() or name.has('/') { fail Problem.bad_name(name) }
+}
+
+fn records_of(kind: Kind) -> Records? {
+  match kind {
+    :fixed(records) | :cyclic(records) => records
+    :counter => none
+  }
+}
+
+// Returns a new volume's bytes, in which every file is zeros. The layout has to fit on a card.
+pub fn Layout.first_contents(self, directory_bytes: [u8], page_size: PageSize) -> List<u8> {
+  var bytes = List<u8>()
+  bytes.put_le16(u16(@directory_start))
+  bytes.put_le16(u16(directory_bytes.size))
+  bytes.grow_to(@directory_start, 0)
+  bytes.extend(directory_bytes)
+  bytes.grow_to(@pages * page_size, 0)
+  bytes
+}
