@@ -9,6 +9,10 @@ pub type Problem =
   | duplicate_name(Text)
   | card_too_small(Shortage)
   | pages_too_small
+  | no_such_file(Text)
+  | wrong_kind(Text)
+  | no_such_record(Text, Int)
+  | wrong_record_size(Text, Size)  // This has the size that the file's records are.
   | over_allowance(Shortage)
   | too_few_spare_pages(Shortage)
   | card_changed  // Another tap was committed while this one was open.
@@ -28,6 +32,10 @@ Problem is Shown {
       :card_too_small(pages) =>
         "the layout needs {pages.needed} pages, and the card has {pages.available}"
       :pages_too_small => "the card's pages are too small to keep track of so many of them"
+      :no_such_file(path) => "there's no file {path}"
+      :wrong_kind(path) => "{path} is another kind of file"
+      :no_such_record(path, index) => "{path} has no record {index}"
+      :wrong_record_size(path, size) => "a record of {path} has to be {size} bytes"
       :over_allowance(writes) =>
         "the update needs {writes.needed} page writes, and the tap allows {writes.available}"
       :too_few_spare_pages(pages) =>

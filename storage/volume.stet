@@ -28,11 +28,11 @@ pub type Volume {
 
 // Fills a blank card with `contents`, which are whole pages. The root is written last, so a card
 // that's pulled early is still blank.
-pub fn format(contents: [u8], spare_pages: Size) {
+pub fn format(contents: [u8]) {
   geometry = Chip.describe()
   page_size = geometry.page_size
   data_pages = contents.size / page_size
-  check_fit(geometry, data_pages, spare_pages)
+  _ = count_spares(geometry, data_pages, 0)
   if not read_slots(geometry).is_unformatted() { fail Problem.already_formatted }
   for page in 0..root_pages { write_page(page, blank_page(geometry)) }
 
@@ -49,14 +49,17 @@ pub fn format(contents: [u8], spare_pages: Size) {
   write_root(root.page(), root.encode(geometry))
 }
 
-pub fn check_fit(geometry: Geometry, data_pages: Size, spare_pages: Size) {
+// Returns how many pages a volume would leave spare, and fails unless it fits with `min_spares`.
+pub fn count_spares(geometry: Geometry, data_pages: Size, min_spares: Size) -> Size {
   map_pages = map_pages_for(data_pages, geometry.page_size)
-  needed = root_pages + map_pages + data_pages + spare_pages
+  in_use = root_pages + map_pages + data_pages
+  needed = in_use + min_spares
   if needed > geometry.page_count {
     fail Problem.card_too_small(Shortage { needed, available: geometry.page_count })
   }
 
   if patch_room(map_pages, geometry.page_size) is none { fail Problem.pages_too_small }
+  geometry.page_count - in_use
 }
 
 // Makes the card blank. The current root goes last, or a pull could bring back the one before it.

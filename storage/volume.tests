@@ -17,7 +17,7 @@ fn first_contents() -> List<u8> { List.filled_by(320, at => u8(at % 251)) }
 
 fn formatted(geometry: Geometry = small) -> Card {
   var card = Card.new(geometry)
-  with Chip = edit card { format(first_contents(), 0) }
+  with Chip = edit card { format(first_contents()) }
   card
 }
 
@@ -44,28 +44,30 @@ test "any range of a formatted card reads back" (a: u16, b: u16) with Chip = for
 }
 
 test "a card in use has to be erased before it's formatted again" with Chip = formatted() {
-  expect format(first_contents(), 0) fails :already_formatted
+  expect format(first_contents()) fails :already_formatted
   erase()
   expect open() fails :not_formatted
-  format(first_contents(), 0)
+  format(first_contents())
 }
 
 test "contents that don't fit are refused" with Chip = Card.new(small) {
-  expect format(first_contents(), 17) fails :card_too_small(Shortage { needed: 41, available: 40 })
+  expect count_spares(small, 20, 17) fails :card_too_small(Shortage { needed: 41, available: 40 })
+  expect count_spares(small, 20, 16) == 16
+  expect format(List.filled(36 * 16, u8(0))) fails :card_too_small(_)
   expect Chip.writes == 0
-  format(first_contents(), 16)
+  format(List.filled(35 * 16, u8(0)))
 }
 
 test "a root of 16 bytes keeps track of 144 pages" {
   geometry = Geometry { page_size: 16, page_count: 256 }
-  expect check_fit(geometry, 144, 0) succeeds
-  expect check_fit(geometry, 145, 0) fails :pages_too_small
+  expect count_spares(geometry, 144, 0) == 101
+  expect count_spares(geometry, 145, 0) fails :pages_too_small
 }
 
 test "a card that's pulled while it's formatted is blank or complete" {
   var card = Card.new(small)
   card.pull_after(each(0..30), each(tears))
-  with Chip = edit card { format(first_contents(), 0) } catch problem {
+  with Chip = edit card { format(first_contents()) } catch problem {
     expect shown(card) is none or (problem == :unconfirmed and shown(card) == first_contents())
     return
   }
