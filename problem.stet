@@ -13,6 +13,7 @@ pub type Problem =
   | wrong_kind(Text)
   | no_such_record(Text, Int)
   | wrong_record_size(Text, Size)  // This has the size that the file's records are.
+  | count_out_of_range(Text)
   | over_allowance(Shortage)
   | too_few_spare_pages(Shortage)
   | card_changed  // Another tap was committed while this one was open.
@@ -36,6 +37,7 @@ Problem is Shown {
       :wrong_kind(path) => "{path} is another kind of file"
       :no_such_record(path, index) => "{path} has no record {index}"
       :wrong_record_size(path, size) => "a record of {path} has to be {size} bytes"
+      :count_out_of_range(path) => "{path} can't go below 0 or above 4,294,967,295"
       :over_allowance(writes) =>
         "the update needs {writes.needed} page writes, and the tap allows {writes.available}"
       :too_few_spare_pages(pages) =>

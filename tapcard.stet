@@ -26,6 +26,9 @@ pub fn fixed(name: Str, records: RecordCount, record_size: RecordSize) -> File {
   File { name, kind: :fixed(Records { size: record_size, count: records }) }
 }
 
+// A count from 0 to 4,294,967,295, which starts at 0.
+pub fn counter(name: Str) -> File { File { name, kind: :counter } }
+
 // How a card's space is shared out. What's neither files nor spare is the file system's own.
 pub data Space { file_bytes: Size, overhead_bytes: Size, spare_pages: Size }
 
@@ -109,4 +112,26 @@ pub fn Tap.write(edit self, path: Str, index: Int, record: [u8]) fails Problem u
   if not (0 <= index < area.records.count) { fail Problem.no_such_record(path, index) }
   if record.size != area.records.size { fail Problem.wrong_record_size(path, area.records.size) }
   @volume.write(area.record_start(index), record)
+}
+
+pub fn Tap.count(self, path: Str) -> Int fails Problem uses Chip {
+  :counter(at) = @place(path) else fail Problem.wrong_kind(path)
+  @volume.read(at, layout.counter_size).load_le32(0)
+}
+
+// Adds to a counter, or takes from it if `amount` is negative.
+pub fn Tap.add(edit self, path: Str, amount: Int) fails Problem uses Chip {
+  :counter(at) = @place(path) else fail Problem.wrong_kind(path)
+  @volume.load(at, layout.counter_size)
+  count = @volume.read(at, layout.counter_size).load_le32(0)
+  total = count_after(count, amount) else fail Problem.count_out_of_range(path)
+  @volume.write(at, total.le_bytes())
+}
+
+fn count_after(count: u32, amount: Int) -> u32? {
+  // A count is exact, and is refused only when it wouldn't fit.
+  claim (result is not none) == (0 <= count + amount <= 4_294_967_295)
+  claim if result is some(total) { total == count + amount }
+
+  u32.of(try amount.checked_add(count))
 }

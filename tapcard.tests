@@ -4,7 +4,10 @@ import ./simulated { Card }
 const geometry = Geometry { page_size: 32, page_count: 32 }
 
 fn crew_folders() -> List<Folder> {
-  [Folder { name: "route", files: [fixed("stops", 10, 4), fixed("name", 1, 40)] }]
+  [
+    Folder { name: "route", files: [fixed("stops", 10, 4), fixed("name", 1, 40)] },
+    Folder { name: "trips", files: [counter("today"), counter("total")] },
+  ]
 }
 
 fn crew_card() -> Card {
@@ -20,15 +23,15 @@ test "a new card lists its folders, and its records are zeros" with Chip = crew_
 
 test "formatting accounts for the whole card" with Chip = Card.new(geometry) {
   expect inspect(tap => tap.folders) fails :not_formatted
-  expect format(crew_folders(), 26) fails :card_too_small(Shortage { needed: 33, available: 32 })
+  expect format(crew_folders(), 25) fails :card_too_small(Shortage { needed: 33, available: 32 })
   expect format(
     [Folder { name: "a", files: [fixed("b", 32_768, 65_536)] }],
     0,
   ) fails :card_too_small(_)
 
   expect Chip.writes == 0
-  expect format(crew_folders(), 25)
-    == Space { file_bytes: 80, overhead_bytes: 144, spare_pages: 25 }
+  expect format(crew_folders(), 24)
+    == Space { file_bytes: 88, overhead_bytes: 168, spare_pages: 24 }
 }
 
 test "a record is read in its own tap and in the next" with Chip = crew_card() {
@@ -63,4 +66,41 @@ test "nothing is written if the caller's own code fails" with Chip = crew_card()
   }) fails OffDuty {}
 
   expect Chip.memory == before
+}
+
+test "two counters change in one write" with Chip = crew_card() {
+  for _ in 0..300 {
+    receipt = update(1, (edit tap) => {
+      tap.add("trips/today", 1)
+      tap.add("trips/total", 2)
+    })
+
+    expect receipt.writes == 1
+  }
+
+  expect inspect(tap => (tap.count("trips/today"), tap.count("trips/total"))) == (300, 600)
+}
+
+test "a count stops at both ends of its range" with Chip = crew_card() {
+  _ = update(1, (edit tap) => {
+    expect tap.add("trips/today", each(-1, Int.min_value())) fails :count_out_of_range(
+      "trips/today"
+    )
+    tap.add("trips/today", 4_294_967_295)
+    expect tap.add("trips/today", each(1, Int.max_value())) fails :count_out_of_range("trips/today")
+  })
+
+  expect inspect(tap => (tap.count("trips/today"), tap.count("trips/total"))) == (4_294_967_295, 0)
+  _ = update(1, (edit tap) => tap.add("trips/today", -4_294_967_295))
+  expect inspect(tap => tap.count("trips/today")) == 0
+}
+
+test "a call for another kind of file is refused" with Chip = crew_card() {
+  _ = update(0, (edit tap) => {
+    expect tap.add("route/stops", 1) fails :wrong_kind("route/stops")
+    expect tap.count("route/stops") fails :wrong_kind("route/stops")
+    expect tap.write("trips/today", 0, "Pier") fails :wrong_kind("trips/today")
+    expect tap.record("trips/today", 0) fails :wrong_kind("trips/today")
+    expect tap.records("trips/today") fails :wrong_kind("trips/today")
+  })
 }
