@@ -7,6 +7,7 @@ pub module
 import ./chip { Chip }
 import ./files/directory
 import ./files/layout { Area, Place }
+import ./files/ring { Ring }
 import ./problem
 import ./storage/volume as volumes { Volume }
 
@@ -24,6 +25,11 @@ pub type RecordSize = directory.RecordSize
 // A file of numbered records, which start as zeros.
 pub fn fixed(name: Str, records: RecordCount, record_size: RecordSize) -> File {
   File { name, kind: :fixed(Records { size: record_size, count: records }) }
+}
+
+// A rolling history, which starts empty and keeps its latest `records` records.
+pub fn cyclic(name: Str, records: RecordCount, record_size: RecordSize) -> File {
+  File { name, kind: :cyclic(Records { size: record_size, count: records }) }
 }
 
 // A count from 0 to 4,294,967,295, which starts at 0.
@@ -88,22 +94,35 @@ fn begin() -> Tap {
 
 fn Tap.place(self, path: Str) -> Place { @places.get(path) else fail Problem.no_such_file(path) }
 
-// Returns one record, counting from 0.
+// Returns a file's slots, and the order of the records in them.
+fn Tap.slots(self, path: Str) -> (Area, Ring) {
+  match @place(path) {
+    :fixed(area) => (area, ring.full(area.records.count))
+    :cyclic(area, at) => (area, @read_ring(area, at))
+    :counter(_) => fail Problem.wrong_kind(path)
+  }
+}
+
+fn Tap.read_ring(self, area: Area, at: Size) -> Ring {
+  position = @volume.read(at, layout.position_size).load_le16(0)
+  if position >= 2 * area.records.count { fail Problem.damaged }
+  Ring { capacity: area.records.count, position }
+}
+
+// Returns how many records a fixed or cyclic file has now.
+pub fn Tap.record_count(self, path: Str) -> Size fails Problem uses Chip { @slots(path).1.size() }
+
+// Returns one record, counting from 0. In a cyclic file, record 0 is the oldest.
 pub fn Tap.record(self, path: Str, index: Int) -> List<u8> fails Problem uses Chip {
-  :fixed(area) = @place(path) else fail Problem.wrong_kind(path)
-  if not (0 <= index < area.records.count) { fail Problem.no_such_record(path, index) }
-  @volume.read(area.record_start(index), area.records.size)
+  (area, order) = @slots(path)
+  if not (0 <= index < order.size()) { fail Problem.no_such_record(path, index) }
+  @volume.read(area.record_start(order.slot(index)), area.records.size)
 }
 
-// Returns all of a file's records.
+// Returns all of a file's records. A cyclic file's go from oldest to newest.
 pub fn Tap.records(self, path: Str) -> List<List<u8>> fails Problem uses Chip {
-  :fixed(area) = @place(path) else fail Problem.wrong_kind(path)
-  @first_slots(area, area.records.count)
-}
-
-fn Tap.first_slots(self, area: Area, count: Size) -> List<List<u8>> {
-  bytes = @volume.read(area.start, count * area.records.size)
-  bytes.chunks(area.records.size).map(record => copy record)
+  (area, order) = @slots(path)
+  order.in_order(@volume.read(area.start, order.size() * area.records.size), area.records.size)
 }
 
 // Replaces a record of a fixed file. Only the bytes that differ have a cost.
@@ -112,6 +131,18 @@ pub fn Tap.write(edit self, path: Str, index: Int, record: [u8]) fails Problem u
   if not (0 <= index < area.records.count) { fail Problem.no_such_record(path, index) }
   if record.size != area.records.size { fail Problem.wrong_record_size(path, area.records.size) }
   @volume.write(area.record_start(index), record)
+}
+
+// Adds a record to a cyclic file. If the file is full, its oldest record is dropped.
+pub fn Tap.append(edit self, path: Str, record: [u8]) fails Problem uses Chip {
+  :cyclic(area, at) = @place(path) else fail Problem.wrong_kind(path)
+  if record.size != area.records.size { fail Problem.wrong_record_size(path, area.records.size) }
+
+  // With the position loaded first, nothing can fail between the two writes.
+  @volume.load(at, layout.position_size)
+  order = @read_ring(area, at)
+  @volume.write(area.record_start(order.next_slot()), record)
+  @volume.write(at, order.after_append().position.le_bytes())
 }
 
 pub fn Tap.count(self, path: Str) -> Int fails Problem uses Chip {

@@ -6,6 +6,7 @@ const geometry = Geometry { page_size: 32, page_count: 32 }
 fn crew_folders() -> List<Folder> {
   [
     Folder { name: "route", files: [fixed("stops", 10, 4), fixed("name", 1, 40)] },
+    Folder { name: "vehicle", files: [cyclic("checks", 3, 5)] },
     Folder { name: "trips", files: [counter("today"), counter("total")] },
   ]
 }
@@ -23,15 +24,15 @@ test "a new card lists its folders, and its records are zeros" with Chip = crew_
 
 test "formatting accounts for the whole card" with Chip = Card.new(geometry) {
   expect inspect(tap => tap.folders) fails :not_formatted
-  expect format(crew_folders(), 25) fails :card_too_small(Shortage { needed: 33, available: 32 })
+  expect format(crew_folders(), 24) fails :card_too_small(Shortage { needed: 33, available: 32 })
   expect format(
     [Folder { name: "a", files: [fixed("b", 32_768, 65_536)] }],
     0,
   ) fails :card_too_small(_)
 
   expect Chip.writes == 0
-  expect format(crew_folders(), 24)
-    == Space { file_bytes: 88, overhead_bytes: 168, spare_pages: 24 }
+  expect format(crew_folders(), 23)
+    == Space { file_bytes: 103, overhead_bytes: 185, spare_pages: 23 }
 }
 
 test "a record is read in its own tap and in the next" with Chip = crew_card() {
@@ -50,6 +51,8 @@ test "a bad path, index or size is refused" with Chip = crew_card() {
     expect tap.write("route/stops", 10, "Pier") fails :no_such_record("route/stops", 10)
     expect tap.write("route/stops", -1, "Pier") fails :no_such_record("route/stops", -1)
     expect tap.write("route/stops", 0, "Bay") fails :wrong_record_size("route/stops", 4)
+    expect tap.append("vehicle/checks", "oil") fails :wrong_record_size("vehicle/checks", 5)
+    expect tap.record("vehicle/checks", 0) fails :no_such_record("vehicle/checks", 0)
     expect tap.record("route/stops", each(-1, 10)) fails :no_such_record(_, _)
   })
 
@@ -100,7 +103,44 @@ test "a call for another kind of file is refused" with Chip = crew_card() {
     expect tap.add("route/stops", 1) fails :wrong_kind("route/stops")
     expect tap.count("route/stops") fails :wrong_kind("route/stops")
     expect tap.write("trips/today", 0, "Pier") fails :wrong_kind("trips/today")
+    expect tap.append("route/stops", "Pier") fails :wrong_kind("route/stops")
+    expect tap.write("vehicle/checks", 0, "tyres") fails :wrong_kind("vehicle/checks")
     expect tap.record("trips/today", 0) fails :wrong_kind("trips/today")
     expect tap.records("trips/today") fails :wrong_kind("trips/today")
   })
+}
+
+fn checks() -> List<Text> {
+  inspect(tap => tap.records("vehicle/checks")).map(record => record.utf8_lossy())
+}
+
+fn log_checks(names: [Str]) {
+  _ = update(4, (edit tap) => {
+    for name in names { tap.append("vehicle/checks", name) }
+  })
+}
+
+test "a full history drops exactly its oldest record" with Chip = crew_card() {
+  expect checks() == []
+  log_checks(["tyres", "doors"])
+  expect checks() == ["tyres", "doors"] and inspect(tap => tap.record_count("vehicle/checks")) == 2
+  log_checks(["belts"])
+  expect checks() == ["tyres", "doors", "belts"]
+  log_checks(["lamps"])
+  expect checks() == ["doors", "belts", "lamps"]
+  expect inspect(tap => tap.record("vehicle/checks", 2)) == "lamps".bytes
+}
+
+test "one tap can go all the way around a history" with Chip = crew_card() {
+  log_checks(["tyres", "doors", "belts", "lamps", "brake", "seats", "wiper"])
+  expect checks() == ["brake", "seats", "wiper"]
+}
+
+test "a tap inside another is kept, and the outer one is refused" with Chip = crew_card() {
+  expect update(9, (edit tap) => {
+    tap.append("vehicle/checks", "outer")
+    log_checks(["inner"])
+  }) fails :card_changed
+
+  expect checks() == ["inner"]
 }
