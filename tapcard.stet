@@ -58,7 +58,7 @@ pub fn erase() fails Problem uses Chip { volumes.erase() }
 pub unique type Tap { volume: Volume, pub readonly folders: List<Folder>, places: Map<Text, Place> }
 
 // Reads the card, and never writes to it.
-pub fn inspect<T: Owned, E>(look: fn(Tap) -> T fails E) -> T fails E | Problem uses Chip {
+pub fn inspect<T: Owned, E>(look: fn(Tap) -> T fails E | Problem) -> T fails E | Problem uses Chip {
   look(begin())
 }
 
@@ -66,8 +66,8 @@ pub data Receipt { writes: Size }
 
 // Calls `change`, and then makes all that it did current, in at most `allowance` page writes. If
 // `change` fails, or the update doesn't fit, nothing is written.
-pub fn update<E>(allowance: Size, change: fn(edit Tap) fails E) -> Receipt fails E | Problem
-    uses Chip {
+pub fn update<E>(allowance: Size, change: fn(edit Tap) fails E | Problem) -> Receipt
+    fails E | Problem uses Chip {
   var tap = begin()
   change(edit tap)
   outcome = (take tap.volume).commit(allowance)

@@ -1,0 +1,213 @@
+// Runs random taps on random layouts, and compares the card with plain lists and numbers.
+
+import random { Rng }
+
+import tapcard { File, Folder, Problem, Tap }
+
+import ../chip { Chip, Geometry }
+import ../simulated { Card, Tear }
+
+type Contents = records(List<List<u8>>) | count(Int)
+type Step = write(Int, List<u8>) | append(List<u8>) | add(Int)
+data Edit { file: Int, step: Step }
+
+// The model has one of these for each file.
+fn first_contents(file: File) -> Contents {
+  match file.kind {
+    :fixed(records) => :records(List.filled(records.count, List.filled(records.size, u8(0))))
+    :cyclic(_) => :records([])
+    :counter => :count(0)
+  }
+}
+
+fn after_step(contents: Contents, file: File, step: Step) -> Contents {
+  match (contents, file.kind, step) {
+    (:count(count), _, :add(amount)) => :count(count + amount)
+    (:records(before), _, :write(index, record)) =>
+      :records(concat_three(before[..index], record, before[index + 1..]))
+    (:records(before), :cyclic(limit), :append(record)) =>
+      :records(concat_three(before[if before.size == limit.count { 1 } else { 0 }..], record, []))
+    else => panic("a step suits its file")
+  }
+}
+
+fn concat_three(first: [List<u8>], middle: List<u8>, last: [List<u8>]) -> List<List<u8>> {
+  var all = copy first
+  all.push(middle)
+  all.extend(last)
+  all
+}
+
+fn perform(edit tap: Tap, edits: [Edit]) {
+  for each in edits {
+    path = "crew/{each.file}"
+    match each.step {
+      :write(index, record) => tap.write(path, index, record)
+      :append(record) => tap.append(path, record)
+      :add(amount) => tap.add(path, amount)
+    }
+  }
+}
+
+fn contents_of(tap: Tap) -> List<Contents> {
+  tap.folders[0].files.map(file => {
+    path = "crew/{file.name}"
+    if file.kind is :counter {
+      Contents.count(tap.count(path))
+    } else {
+      :records(tap.records(path))
+    }
+  })
+}
+
+fn shown(card: Card) -> List<Contents> {
+  var again = copy card
+  again.present()
+  with Chip = edit again { tapcard.inspect(tap => contents_of(tap)) }
+}
+
+fn random_file(edit rng: Rng, name: Str) -> File {
+  match rng.below(3) {
+    0 => tapcard.fixed(name, 1 + rng.below(8), 1 + rng.below(40))
+    1 => tapcard.cyclic(name, 1 + rng.below(5), 1 + rng.below(40))
+    else => tapcard.counter(name)
+  }
+}
+
+// Half of these are nearly all zeros, so that small changes are as common as large ones.
+fn random_record(edit rng: Rng, size: Size) -> List<u8> {
+  if rng.chance(0.5) { return rng.bytes(size) }
+  var record = List.filled(size, u8(0))
+  record[rng.below(size)] = u8(rng.below(3))
+  record
+}
+
+fn random_edit(edit rng: Rng, files: [File]) -> Edit {
+  file = rng.below(files.size)
+  step: Step = match files[file].kind {
+    :fixed(records) => :write(rng.below(records.count), random_record(edit rng, records.size))
+    :cyclic(records) => :append(random_record(edit rng, records.size))
+    :counter => :add(rng.below(300))
+  }
+
+  Edit { file, step }
+}
+
+fn random_tear(edit rng: Rng) -> Tear {
+  match rng.below(6) {
+    0 => :old_bytes
+    1 => :new_bytes
+    2 => :first_bytes(rng.below(32))
+    3 => :erased
+    4 => :mixed_bits(rng.next())
+    else => :noise(rng.next())
+  }
+}
+
+// Returns the smallest card that holds the files and a few spare pages.
+fn random_card(edit rng: Rng, files: List<File>) -> Card {
+  page_size = 16 << rng.below(3)
+  folders: List<Folder> = [Folder { name: "crew", files }]
+  spare_pages = 2 + rng.below(8)
+  var page_count = 4
+  loop {
+    var card = Card.new(Geometry { page_size, page_count })
+    _ = with Chip = edit card { tapcard.format(folders, spare_pages) } catch problem {
+      :card_too_small(pages) = problem else fail problem
+      page_count = pages.needed
+      continue
+    }
+
+    return card
+  }
+}
+
+// Runs one tap, checks what the card then shows, and returns its problem if it had one.
+fn check_tap(
+  edit card: Card,
+  edits: [Edit],
+  allowance: Size,
+  before: List<Contents>,
+  after: List<Contents>,
+) -> Problem? {
+  writes_before = card.writes
+  receipt = with Chip = edit card {
+    tapcard.update(allowance, (edit tap) => perform(edit tap, edits))
+  } catch problem {
+    expect card.writes - writes_before <= allowance
+    match problem {
+      :pulled => expect shown(card) == before
+      :unconfirmed => expect shown(card) == before or shown(card) == after
+      :over_allowance(short) | :too_few_spare_pages(short) => {
+        expect card.writes == writes_before and short.needed > short.available
+      }
+      else => fail problem
+    }
+
+    return problem
+  }
+
+  expect receipt.writes == card.writes - writes_before <= allowance
+  expect shown(card) == after
+  none
+}
+
+test "a card agrees with the model, wherever it's pulled" (seed: u64) {
+  set_time_limit(120s)
+  var rng = random.new(seed)
+  files = List.filled_by(1 + rng.below(6), index => random_file(edit rng, "{index}"))
+  var card = random_card(edit rng, files), model = files.map(first_contents)
+  for _ in 0..20 {
+    edits = List.filled_by(1 + rng.below(4), _ => random_edit(edit rng, files))
+    allowance = rng.below(10)
+    var after = copy model
+    for each in edits {
+      after[each.file] = after_step(after[each.file], files[each.file], each.step)
+    }
+
+    // The tap is pulled during each of its calls in turn, until it gets to the end.
+    var outcomes = List<Card>()
+    loop {
+      var pulled = copy card
+      pulled.pull_after(outcomes.size, random_tear(edit rng))
+      problem = check_tap(edit pulled, edits, allowance, model, after)
+      pulled.present()
+      outcomes.push(pulled)
+      if problem is not some(:pulled | :unconfirmed) { break }
+    }
+
+    // The next tap often starts from a torn card.
+    back = if rng.chance(0.5) { 1 } else { 2 + rng.below(2) }
+    card = outcomes[outcomes.size - back]
+    model = shown(card)
+  }
+}
+
+test "a card with damaged bytes never causes a panic" (seed: u64) {
+  var rng = random.new(seed)
+  files = List.filled_by(4, index => random_file(edit rng, "{index}"))
+  card = random_card(edit rng, files)
+  for _ in 0..40 {
+    // The header and the directory come right after the roots, and the map is near the end.
+    var memory = copy card.memory
+    at = if rng.chance(0.5) {
+      2 * card.geometry.page_size + rng.below(32)
+    } else {
+      rng.below(memory.size)
+    }
+
+    memory[at] = u8(if rng.chance(0.5) { rng.below(8) } else { rng.below(256) })
+    edits = List.filled_by(3, _ => random_edit(edit rng, files))
+
+    var damaged = Card.from_memory(card.geometry, memory) else panic("the size is the same")
+    _ = with Chip = edit damaged {
+      tapcard.update(9, (edit tap) => {
+        if not tap.folders.is_empty() { _ = contents_of(tap) }
+        perform(edit tap, edits)
+      })
+    } catch _ {
+      expect damaged.writes == 0
+      continue
+    }
+  }
+}
