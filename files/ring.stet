@@ -35,6 +35,8 @@ pub fn Ring.after_append(self) -> Ring {
 
 // Returns the records from oldest to newest, given the bytes of the slots that are in use.
 pub fn Ring.in_order(self, slots: [u8], record_size: Size) -> List<List<u8>> {
+  require slots.size >= @size() * record_size
+
   List.filled_by(@size(), index => {
     start = @slot(index) * record_size
     copy slots[start..start + record_size]

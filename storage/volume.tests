@@ -32,6 +32,8 @@ fn shown(card: Card) -> List<u8>? {
 }
 
 fn with_page(card: Card, page: Size, bytes: [u8]) -> Card {
+  require bytes.size == card.geometry.page_size
+
   var changed = copy card
   with Chip = edit changed { Chip.write(page, bytes) }
   changed
