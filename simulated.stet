@@ -83,6 +83,8 @@ pub Card is Chip {
 }
 
 fn leave(edit page: [u8], bytes: [u8], tear: Tear) {
+  require bytes.size == page.size
+
   match tear {
     :old_bytes => {}
     :new_bytes => page.copy_from(bytes)

@@ -16,21 +16,26 @@ pub fn Volume.commit(take self, allowance: Size) -> Outcome {
   slots = read_slots(@geometry)
   if slots.current() != @root { fail Problem.card_changed }
 
-  copied = @pages_to_copy(patches)
+  groups = @groups(patches)
+  room = patch_room(@root.map_homes.size, @geometry.page_size) else panic("the root was decoded")
+  needed = staging.cheapest(groups, room)
 
   // A torn root may be only a bit short of whole, and another torn write could finish it. So it's
   // cleared before the spares that it names are reused.
-  must_clear = not copied.is_empty() and slots.pages[@root.next_page()] is :torn
-  writes = Int(must_clear) + copied.size + 1
-  if writes > allowance {
-    fail Problem.over_allowance(Shortage { needed: writes, available: allowance })
+  is_torn = slots.pages[@root.next_page()] is :torn
+  fewest_writes = writes_for(needed.size, is_torn)
+  if fewest_writes > allowance {
+    fail Problem.over_allowance(Shortage { needed: fewest_writes, available: allowance })
   }
 
   spares = spare_pages(@homes, @geometry)
-  if copied.size > spares.size {
-    fail Problem.too_few_spare_pages(Shortage { needed: copied.size, available: spares.size })
+  if needed.size > spares.size {
+    fail Problem.too_few_spare_pages(Shortage { needed: needed.size, available: spares.size })
   }
 
+  // Sorting puts each map page after the data pages whose new homes it holds.
+  limit = min(spares.size, allowance - 1 - Int(is_torn))
+  copied = staging.tidied(groups, room, needed, limit).sorted()
   var root = Root { ..@root, generation: @root.generation +% 1 }
   var staged = List<Staged>()
   for index, page in copied {
@@ -39,11 +44,13 @@ pub fn Volume.commit(take self, allowance: Size) -> Outcome {
 
   root.patches = @differences()
   root_bytes = root.encode(@geometry)
-  if must_clear { write_page(@root.next_page(), blank_page(@geometry)) }
+  if is_torn and not staged.is_empty() { write_page(@root.next_page(), blank_page(@geometry)) }
   for page in staged { write_page(page.home, page.bytes) }
   write_root(@root.next_page(), root_bytes)
-  Outcome { writes, copied }
+  Outcome { writes: writes_for(copied.size, is_torn), copied }
 }
+
+fn writes_for(copies: Size, is_torn: Bool) -> Int { Int(is_torn and copies > 0) + copies + 1 }
 
 // Returns a patch for each byte that differs from what its page's home holds, in order.
 fn Volume.differences(self) -> List<Patch> {
@@ -61,11 +68,6 @@ fn Volume.differences(self) -> List<Patch> {
   patches
 }
 
-fn Volume.pages_to_copy(self, patches: [Patch]) -> List<Size> {
-  room = patch_room(@root.map_homes.size, @geometry.page_size) else panic("the root was decoded")
-  staging.cheapest(@groups(patches), room)
-}
-
 fn Volume.groups(self, patches: [Patch]) -> List<Group> {
   data_pages = Int(@root.data_pages)
   var groups = List.filled_by(@root.map_homes.size, index => {
@@ -80,7 +82,8 @@ fn Volume.groups(self, patches: [Patch]) -> List<Group> {
       edit group = groups[number / @geometry.page_size]
       stored_home = @draft(group.map_page).stored[number % @geometry.page_size]
       is_map_byte_patched = stored_home != @homes[number]
-      group.pages.push(DataPage { number, patches: run.size, is_map_byte_patched })
+      is_idle = not @drafts.has(number)
+      group.pages.push(DataPage { number, patches: run.size, is_map_byte_patched, is_idle })
     }
   }
 

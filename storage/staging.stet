@@ -4,7 +4,8 @@
 // only has room for a few. Or the page can be copied to a spare, which takes a write and changes
 // its byte in the map. That byte is then a patch too, unless its map page is copied as well.
 
-pub data DataPage { number: Size, patches: Size, is_map_byte_patched: Bool }
+// A page is idle if earlier taps left its patches, and this one hasn't written to it.
+pub data DataPage { number: Size, patches: Size, is_map_byte_patched: Bool, is_idle: Bool = false }
 
 // A map page, and those of its data pages that differ from their homes.
 pub data Group { map_page: Size, map_patches: Size, pages: List<DataPage> }
@@ -13,7 +14,7 @@ pub data Group { map_page: Size, map_patches: Size, pages: List<DataPage> }
 type Choice { copied: List<Size>, patches: Int }
 
 // Returns the fewest pages to copy that leave no more than `room` patches. Of equally few, it picks
-// those that leave the fewest patches. A map page comes after its data pages.
+// those that leave the fewest patches.
 pub fn cheapest(groups: [Group], room: Size) -> List<Size> {
   if groups.sum(group => group.patches()) <= room { return [] }
 
@@ -25,6 +26,50 @@ pub fn cheapest(groups: [Group], room: Size) -> List<Size> {
 
   choice = best.first_where(each => each.patches <= room) else panic("copying all leaves none")
   choice.copied
+}
+
+// If every tap took only the cheapest way, idle patches would stay for good and crowd out the busy
+// ones. So this adds idle pages to those that are `needed`, up to `limit` pages in all: one if they
+// have cost this tap a write, and then as many as it takes to hold them to half of the room.
+pub fn tidied(groups: [Group], room: Size, needed: [Size], limit: Int) -> List<Size> {
+  var copied = copy needed
+  while copied.size < limit {
+    idle = idle_pages(groups, copied)
+    worst = idle.max_by(page => page.patches) else break
+    idle_patches = idle.sum(page => page.patches)
+    is_worthwhile = idle_patches > room / 2
+      or (copied.size == needed.size and cheapest(groups, room + idle_patches).size < needed.size)
+
+    if not is_worthwhile { break }
+    copied.push(worst.number)
+  }
+
+  copied
+}
+
+data IdlePage { number: Size, patches: Size }
+
+// Returns the idle pages that still have patches once `copied` have moved.
+fn idle_pages(groups: [Group], copied: [Size]) -> List<IdlePage> {
+  var idle = List<IdlePage>()
+  for group in groups {
+    var map_patches = group.map_patches
+    for page in group.pages {
+      if copied.has(page.number) {
+        map_patches += Int(not page.is_map_byte_patched)
+      } else if page.is_idle {
+        idle.push(IdlePage { number: page.number, patches: page.patches })
+      }
+    }
+
+    if map_patches > 0
+        and not copied.has(group.map_page)
+        and group.pages.all(page => page.is_idle) {
+      idle.push(IdlePage { number: group.map_page, patches: map_patches })
+    }
+  }
+
+  idle
 }
 
 fn Group.patches(self) -> Int { @map_patches + @pages.sum(page => page.patches) }

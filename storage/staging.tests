@@ -71,3 +71,35 @@ test "no other set of pages is cheaper" (seed: u64) {
     expect (copied.size, patches_left(groups, copied)) == costs.filter(cost => cost.1 <= room).min()
   }
 }
+
+fn idle(number: Size, patches: Size) -> DataPage {
+  DataPage { ..page(number, patches), is_idle: true }
+}
+
+test "a few idle patches are tidied only when they have cost a write" {
+  expect tidied(one_group(0, [idle(0, 2), page(1, 6)]), 7, [1], 9) == [1, 0]
+  expect tidied(one_group(0, [idle(0, 2), page(1, 16)]), 7, [1], 9) == [1]
+  expect tidied(one_group(0, [page(0, 2), page(1, 6)]), 7, [1], 9) == [1]
+}
+
+test "idle patches are held to half of the room, as far as the limit allows" {
+  groups = one_group(0, [idle(0, 2), idle(1, 3), idle(2, 2)])
+  expect tidied(groups, 7, [], 9) == [1, 0, 2]
+  expect tidied(groups, 7, [], 1) == [1]
+}
+
+test "tidying leaves the patches within their room" (seed: u64) {
+  var rng = random.new(seed)
+  var groups = random_groups(edit rng)
+  for edit group in groups {
+    for edit each in group.pages { each.is_idle = rng.chance(0.5) }
+  }
+
+  for room in 0..20 {
+    needed = cheapest(groups, room)
+    limit = rng.below(9)
+    copied = tidied(groups, room, needed, limit)
+    expect copied[..needed.size] == needed and copied.size <= max(limit, needed.size)
+    expect Set.of(copied).size == copied.size and patches_left(groups, copied) <= room
+  }
+}

@@ -1,0 +1,121 @@
+// Measures the space and the writes of a crew's card, over a long life.
+
+import random
+
+import tapcard { Folder, Tap, counter, cyclic, fixed }
+
+import ../chip { Chip, Geometry }
+import ../simulated { Card }
+
+const four_kilobytes = Geometry { page_size: 32, page_count: 128 }
+
+fn crew_folders() -> List<Folder> {
+  [
+    Folder { name: "route", files: [fixed("name", 1, 32), fixed("stops", 80, 16)] },
+    Folder { name: "vehicle", files: [cyclic("checks", 64, 16)] },
+    Folder { name: "trips", files: [cyclic("log", 150, 8), counter("today"), counter("total")] },
+  ]
+}
+
+fn crew_card() -> Card {
+  var card = Card.new(four_kilobytes)
+  _ = with Chip = edit card { tapcard.format(crew_folders(), 8) }
+  card
+}
+
+fn count_trip(edit tap: Tap) {
+  tap.add("trips/today", 1)
+  tap.add("trips/total", 1)
+}
+
+// Returns the writes of each of that many taps, which log a check and count a trip.
+fn everyday_taps(count: Size) -> List<Size> {
+  var rng = random.new(1)
+  List.filled_by(count, _ => {
+    receipt = tapcard.update(4, (edit tap) => {
+      tap.append("vehicle/checks", rng.bytes(16))
+      count_trip(edit tap)
+    })
+
+    receipt.writes
+  })
+}
+
+test "the file system's own records take under 8% of the card"
+    with Chip = Card.new(four_kilobytes) {
+  space = tapcard.format(crew_folders(), 8)
+  expect space.file_bytes == 3544 and space.spare_pages == 8
+  expect space.overhead_bytes * 100 < 8 * 4096
+}
+
+test "an everyday tap averages under 2.25 writes" with Chip = crew_card() {
+  expect everyday_taps(1000).sum() < 2250
+}
+
+test "small edits from long ago don't make later taps dearer" with Chip = crew_card() {
+  for stop in 0..80 by 2 {
+    _ = tapcard.update(
+      5,
+      (edit tap) => tap.write("route/stops", stop, [1] + List.filled(15, u8(0))),
+    )
+  }
+
+  expect everyday_taps(1000).sum() < 2250
+}
+
+// Changes a few bytes or a whole record, anywhere on the card.
+fn random_change(edit tap: Tap, edit rng: random.Rng) {
+  stop = rng.below(80)
+  var record = tap.record("route/stops", stop)
+  match rng.below(4) {
+    0 => tap.append("trips/log", rng.bytes(8))
+    1 => tap.write("route/stops", stop, rng.bytes(16))
+    else => {
+      for _ in 0..=rng.below(3) { record[rng.below(16)] = u8(rng.below(256)) }
+      tap.write("route/stops", stop, record)
+    }
+  }
+}
+
+test "whatever came before, counting a trip comes back to one write" (seed: u64) {
+  var rng = random.new(seed)
+  with Chip = crew_card() {
+    for _ in 0..rng.below(60) {
+      _ = tapcard.update(9, (edit tap) => random_change(edit tap, edit rng))
+    }
+
+    writes = List.filled_by(20, _ => tapcard.update(4, (edit tap) => count_trip(edit tap)).writes)
+    expect writes[10..] == List.filled(10, 1)
+  }
+}
+
+fn sparse_record(edit rng: random.Rng) -> List<u8> {
+  var record = rng.bytes(1 << rng.below(5))
+  record.grow_to(16, 0)
+  record
+}
+
+test "whatever came before, n pages fit in 2n + 2 writes" (seed: u64) {
+  var rng = random.new(seed)
+  with Chip = crew_card() {
+    for _ in 0..60 {
+      pages = 1 + rng.below(4)
+      _ = tapcard.update(2 * pages + 2, (edit tap) => {
+        for _ in 0..pages {
+          tap.write("route/stops", rng.below(80), sparse_record(edit rng))
+        }
+      })
+    }
+  }
+}
+
+test "whatever came before, everyday taps fit in four writes and average under 2.25" (seed: u64) {
+  var rng = random.new(seed)
+  with Chip = crew_card() {
+    for _ in 0..rng.below(60) {
+      _ = tapcard.update(6, (edit tap) => random_change(edit tap, edit rng))
+    }
+
+    expect everyday_taps(100).sum() < 225
+  }
+}
