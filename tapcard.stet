@@ -4,7 +4,7 @@
 
 pub module
 
-import ./chip { Chip }
+import ./chip { Chip, PageSize }
 import ./files/directory
 import ./files/layout { Area, Place }
 import ./files/ring { Ring }
@@ -55,14 +55,26 @@ pub fn format(folders: [Folder], spare_pages: Size) -> Space fails Problem uses 
 pub fn erase() fails Problem uses Chip { volumes.erase() }
 
 // The card's files, during one tap. A call that fails leaves the tap as it was.
-pub unique type Tap { volume: Volume, pub readonly folders: List<Folder>, places: Map<Text, Place> }
+pub unique type Tap {
+  volume: Volume,
+  pub readonly folders: List<Folder>,
+  places: Map<Text, Place>,
+  written: List<Written> = [],
+}
+
+// A range of the volume that the tap wrote for a file.
+data Written { path: Text, start: Size, size: Size }
 
 // Reads the card, and never writes to it.
 pub fn inspect<T: Owned, E>(look: fn(Tap) -> T fails E | Problem) -> T fails E | Problem uses Chip {
   look(begin())
 }
 
-pub data Receipt { writes: Size }
+// A file's changes either ride in the write that commits them, or need spare pages as well.
+pub type Staging = commit_record | spare_pages
+
+// `staging` has the path of each file that the tap wrote to.
+pub data Receipt { writes: Size, staging: Map<Text, Staging> }
 
 // Calls `change`, and then makes all that it did current, in at most `allowance` page writes. If
 // `change` fails, or the update doesn't fit, nothing is written.
@@ -70,8 +82,24 @@ pub fn update<E>(allowance: Size, change: fn(edit Tap) fails E | Problem) -> Rec
     fails E | Problem uses Chip {
   var tap = begin()
   change(edit tap)
+  page_size = tap.volume.geometry.page_size
   outcome = (take tap.volume).commit(allowance)
-  Receipt { writes: outcome.writes }
+  Receipt {
+    writes: outcome.writes,
+    staging: staging_by_file(tap.written, outcome.copied, page_size),
+  }
+}
+
+fn staging_by_file(written: [Written], copied: [Size], page_size: PageSize) -> Map<Text, Staging> {
+  var staging = Map<Text, Staging>()
+  for range in written {
+    first_page = range.start / page_size
+    end_page = (range.start + range.size).ceil_div(page_size)
+    edit way = staging.get_or_insert(range.path, :commit_record)
+    if copied.any(page => first_page <= page < end_page) { way = :spare_pages }
+  }
+
+  staging
 }
 
 fn begin() -> Tap {
@@ -93,6 +121,11 @@ fn begin() -> Tap {
 }
 
 fn Tap.place(self, path: Str) -> Place { @places.get(path) else fail Problem.no_such_file(path) }
+
+fn Tap.put(edit self, path: Str, start: Size, bytes: [u8]) {
+  @volume.write(start, bytes)
+  @written.push(Written { path, start, size: bytes.size })
+}
 
 // Returns a file's slots, and the order of the records in them.
 fn Tap.slots(self, path: Str) -> (Area, Ring) {
@@ -130,7 +163,7 @@ pub fn Tap.write(edit self, path: Str, index: Int, record: [u8]) fails Problem u
   :fixed(area) = @place(path) else fail Problem.wrong_kind(path)
   if not (0 <= index < area.records.count) { fail Problem.no_such_record(path, index) }
   if record.size != area.records.size { fail Problem.wrong_record_size(path, area.records.size) }
-  @volume.write(area.record_start(index), record)
+  @put(path, area.record_start(index), record)
 }
 
 // Adds a record to a cyclic file. If the file is full, its oldest record is dropped.
@@ -141,8 +174,8 @@ pub fn Tap.append(edit self, path: Str, record: [u8]) fails Problem uses Chip {
   // With the position loaded first, nothing can fail between the two writes.
   @volume.load(at, layout.position_size)
   order = @read_ring(area, at)
-  @volume.write(area.record_start(order.next_slot()), record)
-  @volume.write(at, order.after_append().position.le_bytes())
+  @put(path, area.record_start(order.next_slot()), record)
+  @put(path, at, order.after_append().position.le_bytes())
 }
 
 pub fn Tap.count(self, path: Str) -> Int fails Problem uses Chip {
@@ -156,7 +189,7 @@ pub fn Tap.add(edit self, path: Str, amount: Int) fails Problem uses Chip {
   @volume.load(at, layout.counter_size)
   count = @volume.read(at, layout.counter_size).load_le32(0)
   total = count_after(count, amount) else fail Problem.count_out_of_range(path)
-  @volume.write(at, total.le_bytes())
+  @put(path, at, total.le_bytes())
 }
 
 fn count_after(count: u32, amount: Int) -> u32? {

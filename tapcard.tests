@@ -144,3 +144,24 @@ test "a tap inside another is kept, and the outer one is refused" with Chip = cr
 
   expect checks() == ["inner"]
 }
+
+test "each file gets its own staging" with Chip = crew_card() {
+  receipt = update(4, (edit tap) => {
+    tap.write("route/name", 0, "Harbour loop, by the market and the mill")
+    tap.add("trips/today", 1)
+    tap.write("route/stops", 0, [0, 0, 0, 1])
+  })
+
+  expect receipt.staging.get("route/name") == :spare_pages
+  expect receipt.staging.get("trips/today") == :commit_record
+  expect receipt.staging.get("route/stops") == :commit_record
+  expect receipt.staging.size == 3 and receipt.writes == 3
+}
+
+test "an erased card starts afresh with another layout" with Chip = crew_card() {
+  _ = update(1, (edit tap) => tap.add("trips/today", 5))
+  expect format(crew_folders(), 0) fails :already_formatted
+  erase()
+  _ = format([Folder { name: "trips", files: [counter("today")] }], 0)
+  expect inspect(tap => tap.count("trips/today")) == 0
+}
