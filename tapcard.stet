@@ -61,6 +61,7 @@ pub unique type Tap {
   places: Map<Text, Place>,
   written: List<Written> = [],
 }
+  claim every method { Chip.write never called }
 
 // A range of the volume that the tap wrote for a file.
 data Written { path: Text, start: Size, size: Size }
@@ -80,6 +81,11 @@ pub data Receipt { writes: Size, staging: Map<Text, Staging> }
 // `change` fails, or the update doesn't fit, nothing is written.
 pub fn update<E>(allowance: Size, change: fn(edit Tap) fails E | Problem) -> Receipt
     fails E | Problem uses Chip {
+  claim Chip.write.calls.size <= allowance except [change]
+  claim if fails Problem.over_allowance(_) or fails Problem.too_few_spare_pages(_) {
+    Chip.write never called
+  } except [change]
+
   var tap = begin()
   change(edit tap)
   page_size = tap.volume.geometry.page_size

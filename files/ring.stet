@@ -37,8 +37,28 @@ pub fn Ring.after_append(self) -> Ring {
 pub fn Ring.in_order(self, slots: [u8], record_size: Size) -> List<List<u8>> {
   require slots.size >= @size() * record_size
 
+  claim result.size == @size()
+  claim every index in 0..@size() {
+    result[index] == slots[@slot(index) * record_size..@slot(index) * record_size + record_size]
+  }
+
   List.filled_by(@size(), index => {
     start = @slot(index) * record_size
     copy slots[start..start + record_size]
   })
+}
+
+// The records from oldest to newest, given what each slot holds.
+spec fn Ring.history(self, slots: [List<u8>]) -> [List<u8>] {
+  range_list(0, @size()).map(index => slots[@slot(index)])
+}
+
+// An append puts the record last. It drops exactly the oldest if the ring is full, and else
+// nothing.
+pub proof fn append_drops_only_the_oldest(ring: Ring, slots: [List<u8>], record: List<u8>) {
+  require slots.size == ring.capacity
+
+  spec before = ring.history(slots)
+  spec after = ring.after_append().history(slots.with_item_at(ring.next_slot(), record))
+  claim after == (if before.size == ring.capacity { before[1..] } else { before }) + [record]
 }

@@ -9,6 +9,25 @@ pub data Outcome { writes: Size, copied: List<Size> }
 type Staged { home: u8, bytes: List<u8> }
 
 pub fn Volume.commit(take self, allowance: Size) -> Outcome {
+  // It never goes over the allowance, even if it's pulled, and it reports what it wrote.
+  claim Chip.write.calls.size <= allowance
+  claim if succeeds { result.writes == Chip.write.calls.size }
+
+  // Only a pull can stop it once it has begun to write.
+  claim if fails and not (fails Problem.pulled or fails Problem.unconfirmed) {
+    Chip.write never called
+  }
+
+  // It never writes over the current root, or any page that the card now shows.
+  claim before Chip.write(page, _) {
+    page != (old @root).page() and every home in old @homes { home != page }
+  }
+
+  // The new root is the last thing that it writes.
+  claim before Chip.write(_, _) { write_root never called }
+  claim if succeeds and result.writes > 0 { write_root returned _ }
+  claim if fails Problem.pulled { write_root never called }
+
   patches = @differences()
   if patches == @root.patches { return Outcome { writes: 0, copied: [] } }
 
@@ -39,6 +58,8 @@ pub fn Volume.commit(take self, allowance: Size) -> Outcome {
   var root = Root { ..@root, generation: @root.generation +% 1 }
   var staged = List<Staged>()
   for index, page in copied {
+    invariant every each in staged { spares.has(each.home) }
+
     staged.push(Staged { home: spares[index], bytes: @move_page(page, spares[index], edit root) })
   }
 
@@ -106,11 +127,19 @@ fn Volume.move_page(edit self, page: Size, home: u8, edit next_root: Root) -> Li
 }
 
 fn spare_pages(homes: [u8], geometry: Geometry) -> List<u8> {
+  claim every spare in result { spare >= root_pages and not homes.has(spare) }
+
   var is_home = [false; 256]
-  for home in homes { is_home[home] = true }
+  for at, home in homes {
+    invariant every earlier in homes[..at] { is_home[earlier] }
+
+    is_home[home] = true
+  }
 
   var spares = List<u8>()
   for page in root_pages..geometry.page_count {
+    invariant every spare in spares { spare >= root_pages and not homes.has(spare) }
+
     if not is_home[page] { spares.push(u8(page)) }
   }
 

@@ -25,6 +25,7 @@ pub type Volume {
   homes: List<u8>,
   drafts: Map<Size, Draft>,
 }
+  claim every home in @homes { home >= root_pages }
 
 // Fills a blank card with `contents`, which are whole pages. The root is written last, so a card
 // that's pulled early is still blank.
@@ -72,6 +73,13 @@ pub fn erase() {
 
 // Reads the root and the map. Data pages are only read when they're needed.
 pub fn open() -> Volume {
+  // What a card shows depends only on its roots and its homes.
+  claim if succeeds {
+    every Chip.read(page, _) returned _ {
+      page < root_pages or any home in result.homes { home == page }
+    }
+  }
+
   geometry = Chip.describe()
   slots = read_slots(geometry)
   if slots.is_unformatted() { fail Problem.not_formatted }
@@ -84,6 +92,10 @@ pub fn open() -> Volume {
 
   var homes = List<u8>(), drafts = Map<Size, Draft>()
   for index, home in root.map_homes {
+    invariant every Chip.read(page, _) returned _ {
+      page < root_pages or any map_home in root.map_homes { map_home == page }
+    }
+
     page = Int(root.data_pages) + index
     draft = read_draft(page, home, root, geometry)
     homes.extend(draft.wanted)
@@ -92,6 +104,7 @@ pub fn open() -> Volume {
 
   homes.truncate(root.data_pages)
   homes.extend(root.map_homes)
+  prove every home in root.map_homes { homes.has(home) }
   check_homes(homes, geometry)
   Volume { geometry, root, homes, drafts }
 }
@@ -122,6 +135,10 @@ fn Slots.current(self) -> Root? {
 }
 
 fn check_homes(homes: [u8], geometry: Geometry) {
+  claim if succeeds {
+    every home in homes { home >= root_pages }
+  }
+
   var is_taken = [false; 256]
   for home in homes {
     if home < root_pages or home >= geometry.page_count or is_taken[home] { fail Problem.damaged }
@@ -133,6 +150,10 @@ pub fn Volume.size(self) -> Size { Int(@root.data_pages) * @geometry.page_size }
 
 // Returns the bytes as they'll be if this tap is committed.
 pub fn Volume.read(self, start: Size, size: Size) -> List<u8> {
+  claim before Chip.read(page, _) {
+    any home in @homes { home == page }
+  }
+
   var bytes = List<u8>()
   bytes.reserve(size)
   for page in @first_page(start)..@end_page(start, size) {
@@ -175,6 +196,8 @@ fn Volume.end_page(self, start: Size, size: Size) -> Size {
 }
 
 fn Volume.load_page(edit self, page: Size) {
+  claim before Chip.read(home, _) { home == (old @homes)[page] }
+
   if not @drafts.has(page) {
     @drafts[page] = read_draft(page, @homes[page], @root, @geometry)
   }
