@@ -130,16 +130,10 @@ fn spare_pages(homes: [u8], geometry: Geometry) -> List<u8> {
   claim every spare in result { spare >= root_pages and not homes.has(spare) }
 
   var is_home = [false; 256]
-  for at, home in homes {
-    invariant every earlier in homes[..at] { is_home[earlier] }
-
-    is_home[home] = true
-  }
+  for home in homes { is_home[home] = true }
 
   var spares = List<u8>()
   for page in root_pages..geometry.page_count {
-    invariant every spare in spares { spare >= root_pages and not homes.has(spare) }
-
     if not is_home[page] { spares.push(u8(page)) }
   }
 

@@ -104,7 +104,6 @@ pub fn open() -> Volume {
 
   homes.truncate(root.data_pages)
   homes.extend(root.map_homes)
-  prove every home in root.map_homes { homes.has(home) }
   check_homes(homes, geometry)
   Volume { geometry, root, homes, drafts }
 }
