@@ -165,3 +165,37 @@ test "an erased card starts afresh with another layout" with Chip = crew_card() 
   _ = format([Folder { name: "trips", files: [counter("today")] }], 0)
   expect inspect(tap => tap.count("trips/today")) == 0
 }
+
+// Page numbers, offsets and a cyclic file's position all reach the ends of their fields here.
+test "the largest card holds the longest history" {
+  with Chip = Card.new(Geometry { page_size: 256, page_count: 256 }) {
+    _ = format(
+      [Folder { name: "a", files: [cyclic("log", 32_768, 1), fixed("rest", 1, 30_000)] }],
+      7,
+    )
+    for batch in 0..66 {
+      _ = update(8, (edit tap) => {
+        for n in batch * 1000..(batch + 1) * 1000 { tap.append("a/log", [u8(n % 251)]) }
+      })
+    }
+
+    records = inspect(tap => tap.records("a/log"))
+    expect records.map(record => record[0]) == List.filled_by(32_768, i => u8((33_232 + i) % 251))
+  }
+}
+
+test "the smallest card holds a counter"
+    with Chip = Card.new(Geometry { page_size: 16, page_count: 4 }) {
+  expect format([Folder { name: "a", files: [counter("b")] }], 0).spare_pages == 0
+  _ = update(1, (edit tap) => tap.add("a/b", 65_535))
+  expect update(9, (edit tap) => tap.add("a/b", 65_536)) fails :too_few_spare_pages(_)
+  expect inspect(tap => tap.count("a/b")) == 65_535
+}
+
+test "a root with no room for patches still works" {
+  with Chip = Card.new(Geometry { page_size: 16, page_count: 160 }) {
+    _ = format([Folder { name: "a", files: [counter("b"), fixed("c", 142, 16)] }], 5)
+    expect update(3, (edit tap) => tap.add("a/b", 1)).writes == 3
+    expect inspect(tap => tap.count("a/b")) == 1
+  }
+}

@@ -1,0 +1,63 @@
+// Times taps on a crew's card, and on the largest card that the format allows.
+
+import random { Rng }
+
+import tapcard { File, Folder, Tap, counter, cyclic, fixed }
+import tapcard/chip { Chip, Geometry }
+import tapcard/simulated { Card }
+
+type Load = check_and_trip(tapcard.RecordSize) | one_large_record | many_counters
+
+const large_record = 32_000
+const counters = 4000
+
+fn Load.files(self) -> List<File> {
+  match self {
+    :check_and_trip(size) => [fixed("stops", 80, 16), cyclic("checks", 64, size), counter("trips")]
+    :one_large_record => [fixed("all", 1, large_record)]
+    :many_counters => List.filled_by(counters, index => counter("{index}"))
+  }
+}
+
+fn Load.perform(self, edit tap: Tap, edit rng: Rng) {
+  match self {
+    :check_and_trip(size) => {
+      tap.append("crew/checks", rng.bytes(size))
+      tap.add("crew/trips", 1)
+    }
+    :one_large_record => tap.write("crew/all", 0, rng.bytes(large_record))
+    :many_counters => for index in 0..counters { tap.add("crew/{index}", 1) }
+  }
+}
+
+fn measure(load: Load, geometry: Geometry, taps: Size) {
+  var card = Card.new(geometry), rng = random.new(1)
+  _ = with Chip = edit card {
+    tapcard.format([Folder { name: "crew", files: load.files() }], 8)
+  }
+
+  (reads, writes) = (card.reads, card.writes)
+  start = Clock.monotonic()
+  with Chip = edit card {
+    for _ in 0..taps {
+      _ = tapcard.update(256, (edit tap) => load.perform(edit tap, edit rng))
+    }
+  }
+
+  micros = (Clock.monotonic() - start).micros()
+  costs = [(card.writes - writes, "writes"), (card.reads - reads, "reads"), (micros, "us")].map(
+    ((total, unit)) => "{(F64(total) / F64(taps)).to_fixed(2)} {unit}"
+  )
+
+  Console.print("{card.memory.size / 1024} KB, {load}: {costs.join(", ")} a tap")
+}
+
+fn main() {
+  for size in [16, 20, 32] {
+    measure(:check_and_trip(size), Geometry { page_size: 32, page_count: 128 }, 100_000)
+  }
+
+  largest = Geometry { page_size: 256, page_count: 256 }
+  measure(:one_large_record, largest, 200)
+  measure(:many_counters, largest, 200)
+}
