@@ -12,3 +12,17 @@
 4. A tap changes only what it was asked to, and a count never wraps around.
 5. A tap takes the cheapest staging, so an everyday one writes only a few pages, however long the card has been in use.
 6. Most of the card is left for the crew's own data.
+
+## Other rules
+- A record has to be exactly its file's record size. Nothing is padded or cut.
+- A fixed file's records start as zeros, a cyclic file starts empty, and a counter starts at 0 and holds up to 4,294,967,295.
+- A cyclic file's records can't be rewritten. A file has at most 32,768 records.
+- A name is any text that isn't empty and has no slash. Names are compared byte for byte.
+- A tap that leaves every byte as it was writes nothing, and succeeds with an allowance of 0.
+- A call on a tap that fails has changed nothing, so the caller may catch its problem and go on.
+- The first tap that needs spare pages after a torn commit record takes one more write, to clear that record.
+- A commit record that was torn just short of whole can be completed by a later torn write. The card then shows all of that earlier, unconfirmed tap.
+- If one update is committed inside another, the outer one is refused with `:card_changed`.
+- Formatting has no allowance, and refuses a card that's already formatted. If it's interrupted, the card is blank or complete.
+- Erasing, and dropping a history's oldest record, don't scrub the old bytes from the card's pages.
+- Writes aren't spread for wear. Each commit page is written on every other tap that changes something.
