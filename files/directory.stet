@@ -1,7 +1,7 @@
 // The list of a card's folders and files, and its bytes on the card.
 //
 //   a folder   its name, how many files it has, and then those files
-//   a file     its name, a byte for its kind, and unless it's a counter, its records' size and count
+//   a file     its name, a byte for its kind, and any records' size and count
 //
 // Numbers are in LEB128, and a name is its size followed by its UTF-8.
 
