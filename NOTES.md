@@ -1,6 +1,7 @@
 # Notes
 
 ## Open questions about the spec
+- **Is it worth more reads to catch every update that's nested in another?** The outer one is refused if the current commit record has changed, and that record counts commits in one byte. So it isn't refused if a multiple of 256 inner updates, or an erase and a format, bring back the very same record, and it may then damage files. Catching that takes a new format, or about 6 more reads on top of an everyday tap's 12. We kept the speed.
 - **What does a write leave if the card is pulled during it?** The spec doesn't say. We assume the worst for that one page, which may hold anything, and that every other page keeps what it held. A chip whose pages decay, or read differently from one tap to the next, isn't covered.
 - **Who sets the write allowance?** We let the reader give it for each tap, as a number of page writes, since the reader knows how long its taps last.
 - **Can files be added to a card that's in use?** We assume not. The folders are laid out once, when the card is formatted, and they don't nest.
@@ -22,7 +23,7 @@
 - A call on a tap that fails has changed nothing, so the caller may catch its problem and go on.
 - The first tap that needs spare pages after a torn commit record takes one more write, to clear that record.
 - A commit record that was torn just short of whole can be completed by a later torn write. The card then shows all of that earlier, unconfirmed tap.
-- If one update is committed inside another, the outer one is refused with `:card_changed`.
+- If one update is committed inside another, the outer one is refused with `:card_changed`, even if it changes nothing. The first open question has the one exception.
 - Formatting has no allowance, and refuses a card that's already formatted. If it's interrupted, the card is blank or complete.
 - Erasing, and dropping a history's oldest record, don't scrub the old bytes from the card's pages.
 - Writes aren't spread for wear. Each commit page is written on every other tap that changes something.

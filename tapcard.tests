@@ -145,6 +145,35 @@ test "a tap inside another is kept, and the outer one is refused" with Chip = cr
   expect checks() == ["inner"]
 }
 
+// An even number of taps brings the commit record back to the same page.
+test "the outer tap is refused however many are committed inside it" with Chip = crew_card() {
+  inner_taps = each(1, 2, 3, 4, 255, 256, 257)
+  expect update(9, (edit tap) => {
+    tap.add("trips/total", 1)
+    for _ in 0..inner_taps { _ = update(1, (edit inner) => inner.add("trips/today", 1)) }
+  }) fails :card_changed
+
+  expect inspect(tap => (tap.count("trips/today"), tap.count("trips/total"))) == (inner_taps, 0)
+}
+
+// If this succeeded, the caller would take the record to be zeros, while the card shows "Pier".
+test "an outer tap that puts back what an inner one changed is refused" with Chip = crew_card() {
+  expect update(9, (edit tap) => {
+    _ = update(1, (edit inner) => inner.write("route/stops", 0, "Pier"))
+    tap.write("route/stops", 0, [0, 0, 0, 0])
+  }) fails :card_changed
+}
+
+test "an inner tap that commits nothing leaves the outer one to succeed" with Chip = crew_card() {
+  _ = update(1, (edit tap) => {
+    tap.add("trips/total", 1)
+    _ = update(0, (edit inner) => inner.add("trips/today", 0))
+    expect update(0, (edit inner) => inner.add("trips/today", 1)) fails :over_allowance(_)
+  })
+
+  expect inspect(tap => (tap.count("trips/today"), tap.count("trips/total"))) == (0, 1)
+}
+
 test "each file gets its own staging" with Chip = crew_card() {
   receipt = update(4, (edit tap) => {
     tap.write("route/name", 0, "Harbour loop, by the market and the mill")

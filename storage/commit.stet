@@ -28,12 +28,13 @@ pub fn Volume.commit(take self, allowance: Size) -> Outcome {
   claim if succeeds and result.writes > 0 { write_root returned _ }
   claim if fails Problem.pulled { write_root never called }
 
-  patches = @differences()
-  if patches == @root.patches { return Outcome { writes: 0, copied: [] } }
-
   // If another tap has been committed since this one began, its pages would pass for spare ones.
+  // This comes first, since a tap that seems to change nothing may have compared with stale bytes.
   slots = read_slots(@geometry)
   if slots.current() != @root { fail Problem.card_changed }
+
+  patches = @differences()
+  if patches == @root.patches { return Outcome { writes: 0, copied: [] } }
 
   groups = @groups(patches)
   room = patch_room(@root.map_homes.size, @geometry.page_size) else panic("the root was decoded")
