@@ -187,6 +187,59 @@ test "each file gets its own staging" with Chip = crew_card() {
   expect receipt.staging.size == 3 and receipt.writes == 3
 }
 
+// The files are side by side. Their records lie across three pages, with or without filling them.
+test "a receipt names the file whichever of its pages is copied" with Chip = Card.new(geometry) {
+  (size, changed_from) = each((96, 0), (96, 32), (96, 84), (80, 32), (80, 68))
+  names = ["a", "b", "c"]
+  changed = each(names)
+  _ = format([Folder { name: "f", files: names.map(name => fixed(name, 2, size)) }], 4)
+  receipt = update(2, (edit tap) => {
+    for name in names {
+      var record = List.filled(size, u8(0))
+      if name == changed { record[changed_from..changed_from + 12].fill(1) }
+      tap.write("f/{name}", 0, record)
+      tap.write("f/{name}", 1, List.filled(size, u8(0)))
+    }
+  })
+
+  for name in names {
+    expect receipt.staging.get("f/{name}")
+      == if name == changed { Staging.spare_pages } else { :commit_record }
+  }
+}
+
+// Returns a new card, on which the history of three checks has this position.
+fn card_with_position(position: u16) -> Card {
+  var card = crew_card()
+  _ = with Chip = edit card {
+    update(1, (edit tap) => {
+      :cyclic(_, at) = tap.place("vehicle/checks") else panic("it's a history")
+      tap.volume.write(at, position.le_bytes())
+    })
+  }
+
+  card
+}
+
+test "a history whose position is out of range is damaged, and the other files still work" {
+  with Chip = card_with_position(each(u16(6), u16(7), u16(256), u16(65_535))) {
+    _ = update(1, (edit tap) => {
+      expect tap.records("vehicle/checks") fails :damaged
+      expect tap.record("vehicle/checks", 0) fails :damaged
+      expect tap.record_count("vehicle/checks") fails :damaged
+      expect tap.append("vehicle/checks", "tyres") fails :damaged
+      tap.add("trips/today", 1)
+    })
+
+    expect checks() fails :damaged
+    expect inspect(tap => tap.count("trips/today")) == 1
+  }
+}
+
+test "a history's last position isn't damage" with Chip = card_with_position(5) {
+  expect checks().size == 3
+}
+
 test "an erased card starts afresh with another layout" with Chip = crew_card() {
   _ = update(1, (edit tap) => tap.add("trips/today", 5))
   expect format(crew_folders(), 0) fails :already_formatted
