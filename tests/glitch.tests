@@ -5,20 +5,26 @@ import tapcard { Folder, Tap, counter, cyclic, fixed }
 import ../chip { Chip, Geometry, PageSize, Pulled }
 import ../simulated { Card }
 
-// Fails one read, which is counted from 1.
-type Glitch { card: Card, failing_read: Size, reads: Size = 0 }
+// A card that fails one of its reads, which are counted from 1.
+type Glitch { geometry: Geometry, pages: List<List<u8>>, failing_read: Size, reads: Size = 0 }
+
+fn Glitch.new(card: Card, failing_read: Size) -> Glitch {
+  pages = card.memory.chunks(card.geometry.page_size).map(page => copy page)
+  Glitch { geometry: card.geometry, pages, failing_read }
+}
 
 Glitch is Chip {
-  fn describe(self) -> Geometry { @card.geometry }
+  fn describe(self) -> Geometry { @geometry }
 
   fn read(edit self, page: Size, edit into: [u8]) {
     @reads += 1
     if @reads == @failing_read { fail Pulled {} }
-    with Chip = edit @card { Chip.read(page, edit into) }
+    into.copy_from(@pages[page])
   }
 
   fn write(edit self, page: Size, bytes: [u8]) {
-    with Chip = edit @card { Chip.write(page, bytes) }
+    expect bytes.size == @geometry.page_size
+    @pages[page] = copy bytes
   }
 }
 
@@ -84,7 +90,7 @@ test "a call whose read fails has changed nothing, and can be left out or tried 
   before = with Chip = copy card { tapcard.inspect(tap => contents(tap)) }
   expect reads_for(card, [call]) > reads_for(card, [])
   for failing_read in reads_for(card, []) + 1..=reads_for(card, [call]) {
-    with Chip = Glitch { card, failing_read } {
+    with Chip = Glitch.new(card, failing_read) {
       receipt = tapcard.update(99, (edit tap) => {
         expect perform(edit tap, call) fails :pulled
         expect contents(tap) == before
