@@ -176,6 +176,8 @@ pub fn Volume.load(edit self, start: Size, size: Size) {
 
 // Changes bytes in memory only. If it fails, it has changed none.
 pub fn Volume.write(edit self, start: Size, bytes: [u8]) {
+  require start + bytes.size <= @size()
+
   @load(start, bytes.size)
   var done = 0
   for page in @first_page(start)..@end_page(start, bytes.size) {
