@@ -11,6 +11,8 @@ type Contents = records(List<List<u8>>) | count(Int)
 type Step = write(Int, List<u8>) | append(List<u8>) | add(Int)
 data Edit { file: Int, step: Step }
 
+const max_count = 4_294_967_295
+
 // The model has one of these for each file.
 fn first_contents(file: File) -> Contents {
   match file.kind {
@@ -22,7 +24,8 @@ fn first_contents(file: File) -> Contents {
 
 fn after_step(contents: Contents, file: File, step: Step) -> Contents {
   match (contents, file.kind, step) {
-    (:count(count), _, :add(amount)) => :count(count + amount)
+    (:count(count), _, :add(amount)) =>
+      :count(if 0 <= count + amount <= max_count { count + amount } else { count })
     (:records(before), _, :write(index, record)) =>
       :records(concat_three(before[..index], record, before[index + 1..]))
     (:records(before), :cyclic(limit), :append(record)) =>
@@ -38,13 +41,14 @@ fn concat_three(first: [List<u8>], middle: List<u8>, last: [List<u8>]) -> List<L
   all
 }
 
+// A count that would leave its range is refused, and the tap goes on.
 fn perform(edit tap: Tap, edits: [Edit]) {
   for each in edits {
     path = "crew/{each.file}"
     match each.step {
       :write(index, record) => tap.write(path, index, record)
       :append(record) => tap.append(path, record)
-      :add(amount) => tap.add(path, amount)
+      :add(amount) => tap.add(path, amount) catch :count_out_of_range(_) {}
     }
   }
 }
@@ -82,12 +86,24 @@ fn random_record(edit rng: Rng, size: Size) -> List<u8> {
   record
 }
 
+// These go up and down, carry into each of a counter's bytes, and reach both ends of its range.
+fn random_amount(edit rng: Rng) -> Int {
+  size = match rng.below(4) {
+    0 => rng.below(300)
+    1 => (1 << (8 * rng.below(5))) - rng.below(2)
+    2 => rng.below(max_count + 1)
+    else => max_count
+  }
+
+  if rng.chance(0.4) { -size } else { size }
+}
+
 fn random_edit(edit rng: Rng, files: [File]) -> Edit {
   file = rng.below(files.size)
   step: Step = match files[file].kind {
     :fixed(records) => :write(rng.below(records.count), random_record(edit rng, records.size))
     :cyclic(records) => :append(random_record(edit rng, records.size))
-    :counter => :add(rng.below(300))
+    :counter => :add(random_amount(edit rng))
   }
 
   Edit { file, step }
@@ -97,7 +113,7 @@ fn random_tear(edit rng: Rng) -> Tear {
   match rng.below(6) {
     0 => :old_bytes
     1 => :new_bytes
-    2 => :first_bytes(rng.below(32))
+    2 => :first_bytes(rng.below(16 << rng.below(5)))
     3 => :erased
     4 => :mixed_bits(rng.next())
     else => :noise(rng.next())
@@ -106,7 +122,7 @@ fn random_tear(edit rng: Rng) -> Tear {
 
 // Returns the smallest card that holds the files and a few spare pages.
 fn random_card(edit rng: Rng, files: List<File>) -> Card {
-  page_size = 16 << rng.below(3)
+  page_size = 16 << [0, 0, 1, 1, 2, 2, 3, 4][rng.below(8)]
   folders: List<Folder> = [Folder { name: "crew", files }]
   spare_pages = 2 + rng.below(8)
   var page_count = 4
@@ -180,6 +196,34 @@ test "a card agrees with the model, wherever it's pulled" (seed: u64) {
     back = if rng.chance(0.5) { 1 } else { 2 + rng.below(2) }
     card = outcomes[outcomes.size - back]
     model = shown(card)
+  }
+}
+
+test "a tap reads its own changes to one file, and no change to any other" (seed: u64) {
+  set_time_limit(120s)
+  var rng = random.new(seed)
+  files = List.filled_by(1 + rng.below(6), index => random_file(edit rng, "{index}"))
+  var model = files.map(first_contents)
+  with Chip = random_card(edit rng, files) {
+    for _ in 0..10 {
+      var after = copy model
+      _ = tapcard.update(99, (edit tap) => {
+        for _ in 0..=rng.below(4) {
+          each = random_edit(edit rng, files)
+          perform(edit tap, [each])
+          after[each.file] = after_step(after[each.file], files[each.file], each.step)
+          expect contents_of(tap) == after
+          if after[each.file] is :records(records) {
+            path = "crew/{each.file}"
+            expect List.filled_by(tap.record_count(path), at => tap.record(path, at)) == records
+          }
+        }
+      }) catch :too_few_spare_pages(_) {
+        continue
+      }
+
+      model = after
+    }
   }
 }
 
