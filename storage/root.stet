@@ -44,29 +44,78 @@ pub fn Root.next_page(self) -> Size { 1 - @page() }
 
 pub fn Root.follows(self, earlier: Root) -> Bool { @generation == earlier.generation +% 1 }
 
+// A page's byte once the patches are laid over it, if its home holds `stored` there.
+pub spec fn patched(patches: [Patch], page: Int, offset: Int, stored: u8) -> u8 {
+  claim result == stored or any patch in patches {
+    patch.page == page and patch.offset == offset and patch.value == result
+  }
+
+  claim (every patch in patches { patch.page != page or patch.offset != offset })
+    or any patch in patches {
+      patch.page == page and patch.offset == offset and patch.value == result
+    }
+
+  last = patches.last() else return stored
+  if last.page == page and last.offset == offset { return last.value }
+  patched(patches[..patches.size - 1], page, offset, stored)
+}
+
 // Brings a page up to date, given the bytes that its home holds.
 pub fn Root.patch(self, page: Size, edit bytes: [u8]) {
-  for patch in @patches {
+  claim every offset in 0..bytes.size {
+    bytes[offset] == patched(@patches, page, offset, (old bytes)[offset])
+  }
+
+  for done, patch in @patches {
+    invariant every offset in 0..bytes.size {
+      bytes[offset] == patched(@patches[..done], page, offset, (old bytes)[offset])
+    }
+
     if patch.page == page { bytes[patch.offset] = patch.value }
   }
 }
 
 pub fn Root.encode(self, geometry: Geometry) -> List<u8> {
   require patch_room(@map_homes.size, geometry.page_size) is some(room) and @patches.size <= room
+  claim result.size == geometry.page_size
+  claim if @map_homes.size == map_pages_for(@data_pages, geometry.page_size) {
+    decode(result, geometry) == self
+  }
 
   var bytes = List<u8>()
   bytes.reserve(geometry.page_size)
   bytes.extend([@generation, @data_pages, u8(@patches.size)])
   bytes.extend(@map_homes)
-  for patch in @patches { bytes.extend([patch.page, patch.offset, patch.value]) }
+  spec header = bytes
+  for done, patch in @patches {
+    invariant bytes.size == header.size + done * patch_size and bytes[..header.size] == header
+    invariant every i in 0..done {
+      is_patch_at(bytes, header.size + i * patch_size, @patches[i])
+    }
+
+    bytes.extend([patch.page, patch.offset, patch.value])
+  }
+
   bytes.grow_to(geometry.page_size - checksum_size, 0)
   bytes.put_le32(checksum(bytes, geometry))
   bytes
 }
 
+spec fn is_patch_at(bytes: [u8], at: Int, patch: Patch) -> Bool {
+  0 <= at <= bytes.size - patch_size
+    and bytes[at] == patch.page
+    and bytes[at + 1] == patch.offset
+    and bytes[at + 2] == patch.value
+}
+
 // Returns none for a page that's blank or torn, or that this format didn't write.
 pub fn decode(bytes: [u8], geometry: Geometry) -> Root? {
   require bytes.size == geometry.page_size
+  claim never panics
+  claim terminates
+  claim if result is some(root) {
+    root.map_homes.size == map_pages_for(root.data_pages, geometry.page_size)
+  }
 
   body = bytes[..bytes.size - checksum_size]
   if bytes.load_le32(body.size) != checksum(body, geometry) { return none }
