@@ -9,11 +9,12 @@
 // The old homes are spare from then on, so nothing ever has to be copied back. A few changed bytes
 // can skip the copy and stay in the root, as patches that are laid over a page when it's read.
 
-part commit
+part commit, view
 
 import ../chip { Chip, Geometry }
 import ../problem { Problem, Shortage }
-import ./root as roots { Patch, Root, map_pages_for, patch_room, root_pages }
+import ./image { Image, are_sound_homes, chip_holds, has_sound_patches }
+import ./root as roots { Patch, Root, map_pages_for, patch_room, patched, root_pages }
 import ./staging { DataPage, Group }
 
 // A page in memory, as its home holds it and as this tap wants it.
@@ -25,7 +26,14 @@ pub type Volume {
   homes: List<u8>,
   drafts: Map<Size, Draft>,
 }
-  claim every home in @homes { home >= root_pages }
+  claim @homes.size == @root.data_pages + @root.map_homes.size
+  claim @root.map_homes.size == map_pages_for(@root.data_pages, @geometry.page_size)
+  claim are_sound_homes(@homes, @geometry) and has_sound_patches(@root, @geometry)
+  claim every page, draft in @drafts {
+    page < @homes.size
+      and draft.stored.size == @geometry.page_size
+      and draft.wanted.size == @geometry.page_size
+  }
 
 // Fills a blank card with `contents`, which are whole pages. The root is written last, so a card
 // that's pulled early is still blank.
@@ -73,6 +81,17 @@ pub fn erase() {
 
 // Reads the root and the map. Data pages are only read when they're needed.
 pub fn open() -> Volume {
+  // It finds just what the card shows, and only a pull stops it if the card shows anything.
+  claim every card: Image {
+    if succeeds and chip_holds(card) {
+      result.is_open_on(card) and card.shown() == result.contents(card)
+    }
+  }
+
+  claim every card: Image {
+    if fails and not (fails Problem.pulled) and chip_holds(card) { card.shown() is none }
+  }
+
   // What a card shows depends only on its roots and its homes.
   claim if succeeds {
     every Chip.read(page, _) returned _ {
@@ -84,6 +103,20 @@ pub fn open() -> Volume {
   slots = read_slots(geometry)
   if slots.is_unformatted() { fail Problem.not_formatted }
   root = slots.current() else fail Problem.damaged
+  prove root.map_homes.size == map_pages_for(root.data_pages, geometry.page_size)
+  prove root.map_homes.size * geometry.page_size >= root.data_pages
+  prove every card: Image {
+    if chip_holds(card) {
+      card.root() == root and card.homes(root)[root.data_pages..] == root.map_homes
+    }
+  }
+
+  prove every card: Image {
+    if chip_holds(card) and are_sound_homes(card.homes(root), geometry) {
+      are_sound_homes(root.map_homes, geometry)
+    }
+  }
+
   check_homes(root.map_homes, geometry)
   pages = Int(root.data_pages) + root.map_homes.size
   if root.patches.any(patch => patch.page >= pages or patch.offset >= geometry.page_size) {
@@ -96,6 +129,33 @@ pub fn open() -> Volume {
       page < root_pages or any map_home in root.map_homes { map_home == page }
     }
 
+    invariant homes.size == index * geometry.page_size
+    invariant every page, draft in drafts {
+      root.data_pages <= page < root.data_pages + index
+        and draft.stored.size == geometry.page_size
+        and draft.wanted.size == geometry.page_size
+    }
+
+    invariant every page, draft in drafts {
+      every offset in 0..geometry.page_size {
+        draft.wanted[offset] == patched(root.patches, page, offset, draft.stored[offset])
+      }
+    }
+
+    invariant every card: Image {
+      if chip_holds(card) {
+        every page, draft in drafts {
+          card.pages.get(root.map_homes[page - root.data_pages]) == draft.stored
+        }
+      }
+    }
+
+    invariant every card: Image {
+      if chip_holds(card) {
+        every page in 0..min(homes.size, root.data_pages) { homes[page] == card.home(root, page) }
+      }
+    }
+
     page = Int(root.data_pages) + index
     draft = read_draft(page, home, root, geometry)
     homes.extend(draft.wanted)
@@ -104,6 +164,10 @@ pub fn open() -> Volume {
 
   homes.truncate(root.data_pages)
   homes.extend(root.map_homes)
+  prove every card: Image {
+    if chip_holds(card) { card.homes(root) == homes }
+  }
+
   check_homes(homes, geometry)
   Volume { geometry, root, homes, drafts }
 }
@@ -113,6 +177,17 @@ type Slot = blank | torn | whole(Root)
 type Slots { pages: [Slot; root_pages] }
 
 fn read_slots(geometry: Geometry) -> Slots {
+  claim if fails { fails Problem.pulled }
+  claim if succeeds and result.current() is some(root) {
+    root.map_homes.size == map_pages_for(root.data_pages, geometry.page_size)
+  }
+
+  claim every card: Image {
+    if succeeds and chip_holds(card) and card.geometry == geometry {
+      result.current() == card.root()
+    }
+  }
+
   Slots { pages: [read_slot(0, geometry), read_slot(1, geometry)] }
 }
 
@@ -134,12 +209,15 @@ fn Slots.current(self) -> Root? {
 }
 
 fn check_homes(homes: [u8], geometry: Geometry) {
-  claim if succeeds {
-    every home in homes { home >= root_pages }
-  }
+  claim succeeds == are_sound_homes(homes, geometry)
 
   var is_taken = [false; 256]
-  for home in homes {
+  for done, home in homes {
+    invariant are_sound_homes(homes[..done], geometry)
+    invariant every page in 0..256 {
+      is_taken[page] == any earlier in 0..done { homes[earlier] == page }
+    }
+
     if home < root_pages or home >= geometry.page_count or is_taken[home] { fail Problem.damaged }
     is_taken[home] = true
   }
@@ -209,6 +287,21 @@ fn Volume.draft(self, page: Size) -> edit Draft {
 }
 
 fn read_draft(page: Size, home: u8, root: Root, geometry: Geometry) -> Draft {
+  claim if fails { fails Problem.pulled }
+  claim if succeeds {
+    result.stored.size == geometry.page_size and result.wanted.size == geometry.page_size
+  }
+
+  claim if succeeds {
+    every offset in 0..geometry.page_size {
+      result.wanted[offset] == patched(root.patches, page, offset, result.stored[offset])
+    }
+  }
+
+  claim every card: Image {
+    if succeeds and chip_holds(card) { card.pages.get(home) == result.stored }
+  }
+
   stored = read_page(home, geometry)
   var wanted = copy stored
   root.patch(page, edit wanted)
