@@ -177,7 +177,7 @@ type Slot = blank | torn | whole(Root)
 type Slots { pages: [Slot; root_pages] }
 
 fn read_slots(geometry: Geometry) -> Slots {
-  claim if fails { fails Problem.pulled }
+  claim if fails { fails Problem.pulled and Chip.read failed _ }
   claim if succeeds and result.current() is some(root) {
     root.map_homes.size == map_pages_for(root.data_pages, geometry.page_size)
   }
@@ -227,6 +227,16 @@ pub fn Volume.size(self) -> Size { Int(@root.data_pages) * @geometry.page_size }
 
 // Returns the bytes as they'll be if this tap is committed.
 pub fn Volume.read(self, start: Size, size: Size) -> List<u8> {
+  require start + size <= @size()
+  claim if succeeds { result.size == size }
+  claim every card: Image {
+    if succeeds and chip_holds(card) { result == @contents(card)[start..start + size] }
+  }
+
+  claim if fails {
+    fails Problem.pulled and Chip.read failed _ and not @has_loaded(start, size)
+  }
+
   claim before Chip.read(page, _) {
     any home in @homes { home == page }
   }
@@ -234,6 +244,11 @@ pub fn Volume.read(self, start: Size, size: Size) -> List<u8> {
   var bytes = List<u8>()
   bytes.reserve(size)
   for page in @first_page(start)..@end_page(start, size) {
+    invariant bytes.size == max(0, min(size, page * @geometry.page_size - start))
+    invariant every card: Image {
+      if chip_holds(card) { bytes == @contents(card)[start..start + bytes.size] }
+    }
+
     offset = start + bytes.size - page * @geometry.page_size
     if @drafts.get(page) is some(draft) {
       bytes.extend(draft.wanted[offset..].first_items(size - bytes.size))
@@ -249,16 +264,64 @@ pub fn Volume.read(self, start: Size, size: Size) -> List<u8> {
 
 // Brings these bytes into memory, after which reading or writing them can't fail.
 pub fn Volume.load(edit self, start: Size, size: Size) {
-  for page in @first_page(start)..@end_page(start, size) { @load_page(page) }
+  claim @only_loaded_since(old self)
+  claim every card: Image {
+    if chip_holds(card) and (old self).has_read_from(card) { @has_read_from(card) }
+  }
+
+  claim if succeeds { @has_loaded(start, size) }
+  claim if fails {
+    fails Problem.pulled and Chip.read failed _ and not (old self).has_loaded(start, size)
+  }
+
+  first_page = @first_page(start)
+  end_page = @end_page(start, size)
+  prove @has_loaded(start, size) == every page in first_page..end_page { @drafts.has(page) }
+  for page in first_page..end_page {
+    invariant @only_loaded_since(old self)
+    invariant every card: Image {
+      if chip_holds(card) and (old self).has_read_from(card) { @has_read_from(card) }
+    }
+
+    invariant every earlier in first_page..page { @drafts.has(earlier) }
+
+    prove if (old @drafts).has(page) { @drafts.has(page) }
+    prove if (old self).has_loaded(start, size) { (old @drafts).has(page) }
+    @load_page(page)
+  }
 }
 
 // Changes bytes in memory only. If it fails, it has changed none.
 pub fn Volume.write(edit self, start: Size, bytes: [u8]) {
   require start + bytes.size <= @size()
+  claim @size() == (old self).size()
+  claim every card: Image {
+    if chip_holds(card) and (old self).is_open_on(card) {
+      @contents(card)
+        == if succeeds {
+          overwritten((old self).contents(card), start, bytes)
+        } else {
+          (old self).contents(card)
+        }
+    }
+  }
+
+  claim every card: Image {
+    if chip_holds(card) and (old self).is_open_on(card) { @is_open_on(card) }
+  }
+
+  claim every page, _ in old @drafts { @drafts.has(page) }
+  claim if fails {
+    fails Problem.pulled and Chip.read failed _ and not (old self).has_loaded(start, bytes.size)
+  }
 
   @load(start, bytes.size)
+  spec loaded = self
   var done = 0
   for page in @first_page(start)..@end_page(start, bytes.size) {
+    invariant done == max(0, min(bytes.size, page * @geometry.page_size - start))
+    invariant @has_written(loaded, start, bytes[..done])
+
     offset = start + done - page * @geometry.page_size
     part = bytes[done..].first_items(@geometry.page_size - offset)
     @draft(page).wanted[offset..offset + part.size].copy_from(part)
@@ -275,6 +338,16 @@ fn Volume.end_page(self, start: Size, size: Size) -> Size {
 }
 
 fn Volume.load_page(edit self, page: Size) {
+  claim @only_loaded_since(old self)
+  claim every card: Image {
+    if chip_holds(card) and (old self).has_read_from(card) { @has_read_from(card) }
+  }
+
+  claim if succeeds { @drafts.has(page) }
+  claim if fails {
+    fails Problem.pulled and Chip.read failed _ and not (old @drafts).has(page)
+  }
+
   claim before Chip.read(home, _) { home == (old @homes)[page] }
 
   if not @drafts.has(page) {
@@ -287,7 +360,7 @@ fn Volume.draft(self, page: Size) -> edit Draft {
 }
 
 fn read_draft(page: Size, home: u8, root: Root, geometry: Geometry) -> Draft {
-  claim if fails { fails Problem.pulled }
+  claim if fails { fails Problem.pulled and Chip.read failed _ }
   claim if succeeds {
     result.stored.size == geometry.page_size and result.wanted.size == geometry.page_size
   }
