@@ -36,40 +36,50 @@ pub fn Volume.commit(take self, allowance: Size) -> Outcome {
   patches = @differences()
   if patches == @root.patches { return Outcome { writes: 0, copied: [] } }
 
-  groups = @groups(patches)
-  room = patch_room(@root.map_homes.size, @geometry.page_size) else panic("the root was decoded")
-  needed = staging.cheapest(groups, room)
-
   // A torn root may be only a bit short of whole, and another torn write could finish it. So it's
   // cleared before the spares that it names are reused.
   is_torn = slots.pages[@root.next_page()] is :torn
+  spares = spare_pages(@homes, @geometry)
+  copied = @choose_copies(patches, is_torn, allowance, spares.size)
+  for page in copied { @load_page(page) }
+
+  staged = @move_pages(copied, spares)
+  root = Root { ..@root, generation: @root.generation +% 1, patches: @differences() }
+  store(staged, root, is_torn and not staged.is_empty(), @geometry)
+  Outcome { writes: writes_for(copied.size, is_torn), copied }
+}
+
+// Returns the pages to copy, or refuses an update that doesn't fit.
+fn Volume.choose_copies(
+  self,
+  patches: [Patch],
+  is_torn: Bool,
+  allowance: Size,
+  spares: Size,
+) -> List<Size> {
+  groups = @groups(patches)
+  room = patch_room(@root.map_homes.size, @geometry.page_size) else panic("the root was decoded")
+  needed = staging.cheapest(groups, room)
   fewest_writes = writes_for(needed.size, is_torn)
   if fewest_writes > allowance {
     fail Problem.over_allowance(Shortage { needed: fewest_writes, available: allowance })
   }
 
-  spares = spare_pages(@homes, @geometry)
-  if needed.size > spares.size {
-    fail Problem.too_few_spare_pages(Shortage { needed: needed.size, available: spares.size })
+  if needed.size > spares {
+    fail Problem.too_few_spare_pages(Shortage { needed: needed.size, available: spares })
   }
 
   // Sorting puts each map page after the data pages whose new homes it holds.
-  limit = min(spares.size, allowance - 1 - Int(is_torn))
-  copied = staging.tidied(groups, room, needed, limit).sorted()
-  var root = Root { ..@root, generation: @root.generation +% 1 }
-  var staged = List<Staged>()
-  for index, page in copied {
-    invariant every each in staged { spares.has(each.home) }
+  limit = min(spares, allowance - 1 - Int(is_torn))
+  staging.tidied(groups, room, needed, limit).sorted()
+}
 
-    staged.push(Staged { home: spares[index], bytes: @move_page(page, spares[index], edit root) })
-  }
-
-  root.patches = @differences()
-  root_bytes = root.encode(@geometry)
-  if is_torn and not staged.is_empty() { write_page(@root.next_page(), blank_page(@geometry)) }
+// Makes all of a commit's writes.
+fn store(staged: [Staged], root: Root, clears_root: Bool, geometry: Geometry) {
+  root_bytes = root.encode(geometry)
+  if clears_root { write_page(root.page(), blank_page(geometry)) }
   for page in staged { write_page(page.home, page.bytes) }
-  write_root(@root.next_page(), root_bytes)
-  Outcome { writes: writes_for(copied.size, is_torn), copied }
+  write_root(root.page(), root_bytes)
 }
 
 fn writes_for(copies: Size, is_torn: Bool) -> Int { Int(is_torn and copies > 0) + copies + 1 }
@@ -112,16 +122,26 @@ fn Volume.groups(self, patches: [Patch]) -> List<Group> {
   groups
 }
 
-// Notes a page's new home in the map or in the next root, and returns the bytes to write there.
-fn Volume.move_page(edit self, page: Size, home: u8, edit next_root: Root) -> List<u8> {
-  @load_page(page)
+// Gives each of these loaded pages a spare for its home, in memory only.
+fn Volume.move_pages(edit self, pages: [Size], spares: [u8]) -> List<Staged> {
+  var staged = List<Staged>()
+  for index, page in pages {
+    staged.push(Staged { home: spares[index], bytes: @move_page(page, spares[index]) })
+  }
+
+  staged
+}
+
+// Notes a page's new home in the map or in the root, and returns the bytes to write there.
+fn Volume.move_page(edit self, page: Size, home: u8) -> List<u8> {
   data_pages = Int(@root.data_pages)
   if page >= data_pages {
-    next_root.map_homes[page - data_pages] = home
+    @root.map_homes[page - data_pages] = home
   } else {
     @draft(data_pages + page / @geometry.page_size).wanted[page % @geometry.page_size] = home
   }
 
+  @homes[page] = home
   edit draft = @draft(page)
   draft.stored.copy_from(draft.wanted)
   draft.wanted
