@@ -86,18 +86,66 @@ fn writes_for(copies: Size, is_torn: Bool) -> Int { Int(is_torn and copies > 0) 
 
 // Returns a patch for each byte that differs from what its page's home holds, in order.
 fn Volume.differences(self) -> List<Patch> {
-  var patches = @root.patches.filter(patch => not @drafts.has(patch.page))
-  for page, draft in @drafts {
-    if draft.wanted == draft.stored { continue }
-    for offset, value in draft.wanted {
-      if value != draft.stored[offset] {
-        patches.push(Patch { page: u8(page), offset: u8(offset), value })
-      }
+  claim @is_described_by(result, @homes.size)
+
+  var may_differ = [false; 256]
+  for patch in @root.patches { may_differ[patch.page] = true }
+  for page, _ in @drafts { may_differ[page] = true }
+  prove every patch in @root.patches { may_differ[patch.page] }
+  prove every page, _ in @drafts { may_differ[page] }
+
+  var patches = List<Patch>()
+  for page in 0..@homes.size {
+    invariant @is_described_by(patches, page)
+
+    if not may_differ[page] { continue }
+    if @drafts.get(page) is some(draft) {
+      draft.add_patches(u8(page), edit patches)
+    } else {
+      @keep_patches(u8(page), edit patches)
     }
   }
 
-  patches.sort_by(patch => patch.page)
   patches
+}
+
+fn Draft.add_patches(self, page: u8, edit patches: List<Patch>) {
+  proved require @wanted.size == @stored.size
+  proved require every patch in patches { patch.page < page }
+  claim adds_patches_for(page, @wanted.size, old patches, patches)
+  claim every offset in 0..@wanted.size {
+    patched(patches, page, offset, @stored[offset]) == @wanted[offset]
+  }
+
+  if @wanted == @stored { return }
+  for offset, value in @wanted {
+    invariant adds_patches_for(page, offset, old patches, patches)
+    invariant every at in 0..offset { patched(patches, page, at, @stored[at]) == @wanted[at] }
+
+    if value != @stored[offset] { patches.push(Patch { page, offset: u8(offset), value }) }
+  }
+}
+
+fn Volume.keep_patches(self, page: u8, edit patches: List<Patch>) {
+  proved require every patch in patches { patch.page < page }
+  claim adds_patches_for(page, @geometry.page_size, old patches, patches)
+  claim every offset in 0..256 {
+    every stored: u8 {
+      patched(patches, page, offset, stored) == patched(@root.patches, page, offset, stored)
+    }
+  }
+
+  for done, patch in @root.patches {
+    invariant adds_patches_for(page, @geometry.page_size, old patches, patches)
+    invariant every offset in 0..256 {
+      every stored: u8 {
+        patched(patches, page, offset, stored)
+          == patched(@root.patches[..done], page, offset, stored)
+      }
+    }
+
+    if patch.page == page { patches.push(patch) }
+  }
 }
 
 fn Volume.groups(self, patches: [Patch]) -> List<Group> {

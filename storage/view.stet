@@ -87,3 +87,34 @@ proof fn loading_keeps_bytes(now: Volume, earlier: Volume, card: Image) {
 spec fn Volume.has_read_from(self, card: Image) -> Bool {
   every page, draft in @drafts { card.pages.get(@homes[page]) == draft.stored }
 }
+
+// These patches are for the first `pages` pages, and give those pages' bytes when they're laid over
+// their homes.
+spec fn Volume.is_described_by(self, patches: [Patch], pages: Int) -> Bool {
+  (every patch in patches { patch.page < pages and patch.offset < @geometry.page_size })
+    and every page in 0..pages {
+      every offset in 0..@geometry.page_size {
+        if @drafts.get(page) is some(draft) {
+          patched(patches, page, offset, draft.stored[offset]) == draft.wanted[offset]
+        } else {
+          every stored: u8 {
+            patched(patches, page, offset, stored) == patched(@root.patches, page, offset, stored)
+          }
+        }
+      }
+    }
+}
+
+// The only new patches are for the first `size` bytes of this page.
+spec fn adds_patches_for(page: Int, size: Int, before: [Patch], after: [Patch]) -> Bool {
+  (every patch in after {
+    if patch.page == page { patch.offset < size } else { before.has(patch) }
+  })
+    and every other in 0..page {
+      every offset in 0..256 {
+        every stored: u8 {
+          patched(after, other, offset, stored) == patched(before, other, offset, stored)
+        }
+      }
+    }
+}
