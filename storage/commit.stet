@@ -9,6 +9,28 @@ pub data Outcome { writes: Size, copied: List<Size> }
 type Staged { home: u8, bytes: List<u8> }
 
 pub fn Volume.commit(take self, allowance: Size) -> Outcome {
+  // The card is left showing all of the volume's bytes if it succeeds, and what it showed before if
+  // it fails. Only after :unconfirmed may it be either.
+  claim every visit: Visit {
+    spec has_all = visit.after.shown() == @contents(visit.before)
+    spec has_none = visit.after.shown() == visit.before.shown()
+    if @is_open_on(visit.before) and chip_holds(visit.before) and visit.fits_writes() {
+      if succeeds { has_all } else { has_none or (fails Problem.unconfirmed and has_all) }
+    }
+  }
+
+  // It doesn't blame a pull, or another tap, unless there was one.
+  claim if fails Problem.pulled or fails Problem.unconfirmed {
+    Chip.read failed _ or Chip.write failed _
+  }
+
+  claim every card: Image {
+    if @is_open_on(card) and chip_holds(card) { never fails Problem.card_changed }
+  }
+
+  // It reads nothing once it has begun to write, so its reads are all of the card as it came.
+  claim before Chip.read(_, _) { Chip.write never called }
+
   // It never goes over the allowance, even if it's pulled, and it reports what it wrote.
   claim Chip.write.calls.size <= allowance
   claim if succeeds { result.writes == Chip.write.calls.size }
@@ -28,24 +50,26 @@ pub fn Volume.commit(take self, allowance: Size) -> Outcome {
   claim if succeeds and result.writes > 0 { write_root returned _ }
   claim if fails Problem.pulled { write_root never called }
 
+  proof image.kept_pages_show_the_same()
+
   // If another tap has been committed since this one began, its pages would pass for spare ones.
   // This comes first, since a tap that seems to change nothing may have compared with stale bytes.
   slots = read_slots(@geometry)
   if slots.current() != @root { fail Problem.card_changed }
 
   patches = @differences()
-  if patches == @root.patches { return Outcome { writes: 0, copied: [] } }
+  if patches == @root.patches {
+    proof nothing_to_commit(self)
+    return Outcome { writes: 0, copied: [] }
+  }
 
   // A torn root may be only a bit short of whole, and another torn write could finish it. So it's
   // cleared before the spares that it names are reused.
   is_torn = slots.pages[@root.next_page()] is :torn
   spares = spare_pages(@homes, @geometry)
   copied = @choose_copies(patches, is_torn, allowance, spares.size)
-  for page in copied { @load_page(page) }
-
-  staged = @move_pages(copied, spares)
-  root = Root { ..@root, generation: @root.generation +% 1, patches: @differences() }
-  store(staged, root, is_torn and not staged.is_empty(), @geometry)
+  @load_pages(copied)
+  @replace_pages(copied, spares, is_torn and not copied.is_empty())
   Outcome { writes: writes_for(copied.size, is_torn), copied }
 }
 
@@ -57,6 +81,11 @@ fn Volume.choose_copies(
   allowance: Size,
   spares: Size,
 ) -> List<Size> {
+  claim if succeeds { writes_for(result.size, is_torn) <= allowance }
+  claim if fails {
+    fails Problem.over_allowance(_) or fails Problem.too_few_spare_pages(_)
+  }
+
   groups = @groups(patches)
   room = patch_room(@root.map_homes.size, @geometry.page_size) else panic("the root was decoded")
   needed = staging.cheapest(groups, room)
@@ -74,11 +103,121 @@ fn Volume.choose_copies(
   staging.tidied(groups, room, needed, limit).sorted()
 }
 
+fn Volume.load_pages(edit self, pages: [Size]) {
+  claim @only_loaded_since(old self)
+  claim every card: Image {
+    if chip_holds(card) and (old self).has_read_from(card) { @has_read_from(card) }
+  }
+
+  claim if fails { fails Problem.pulled and Chip.read failed _ }
+
+  for page in pages {
+    invariant @only_loaded_since(old self)
+    invariant every card: Image {
+      if chip_holds(card) and (old self).has_read_from(card) { @has_read_from(card) }
+    }
+
+    @load_page(page)
+  }
+}
+
+// Copies these loaded pages to spares, and then writes the next root.
+fn Volume.replace_pages(take self, pages: [Size], spares: [u8], clears_root: Bool) {
+  proved require are_sound_homes(spares, @geometry)
+    and every spare in spares { not @homes.has(spare) }
+  claim Chip.write.calls.size <= Int(clears_root) + pages.size + 1
+  claim if succeeds { Chip.write.calls.size == Int(clears_root) + pages.size + 1 }
+  claim if fails {
+    (fails Problem.pulled or fails Problem.unconfirmed) and Chip.write failed _
+  }
+
+  claim if fails Problem.pulled { write_root never called }
+  claim every visit: Visit {
+    spec has_all = visit.after.shown() == @contents(visit.before)
+    spec has_none = visit.after.shown() == visit.before.shown()
+    if @is_open_on(visit.before) and visit.fits_writes() {
+      if succeeds { has_all } else { has_none or (fails Problem.unconfirmed and has_all) }
+    }
+  }
+
+  spec opened = self
+  staged = @move_pages(pages, spares)
+  root = @next_root()
+  proof {
+    whole_root_shows_all(opened, self, staged, root)
+    torn_root_shows_none(opened, staged, root)
+  }
+
+  store(staged, root, clears_root, @geometry)
+}
+
+fn Volume.next_root(self) -> Root {
+  Root { ..@root, generation: @root.generation +% 1, patches: @differences() }
+}
+
 // Makes all of a commit's writes.
 fn store(staged: [Staged], root: Root, clears_root: Bool, geometry: Geometry) {
+  proved require root.map_homes.size == map_pages_for(root.data_pages, geometry.page_size)
+  proved require every page in staged { root_pages <= page.home < geometry.page_count }
+  proved require every later, page in staged {
+    every earlier in staged[..later] { earlier.home != page.home }
+  }
+
+  claim Chip.write.calls.size <= Int(clears_root) + staged.size + 1
+  claim if succeeds { Chip.write.calls.size == Int(clears_root) + staged.size + 1 }
+  claim if fails {
+    (fails Problem.pulled or fails Problem.unconfirmed) and Chip.write failed _
+  }
+
+  claim if fails Problem.pulled { write_root never called }
+  claim every visit: Visit {
+    spec is_stored = has_stored(visit, staged, root)
+    if visit.before.geometry == geometry and visit.fits_writes() {
+      keeps_the_rest(visit, staged, root)
+        and if succeeds {
+          is_stored
+        } else {
+          has_no_new_root(visit, root) or (fails Problem.unconfirmed and is_stored)
+        }
+    }
+  } by {
+    prove visit.page_fits(root.page(), Chip.write.calls)
+    prove has_no_new_root(visit, root) or visit.after.pages[root.page()] == root.encode(geometry)
+  }
+
   root_bytes = root.encode(geometry)
   if clears_root { write_page(root.page(), blank_page(geometry)) }
-  for page in staged { write_page(page.home, page.bytes) }
+  for done, page in staged {
+    invariant Chip.write.calls.size == Int(clears_root) + done
+    invariant every visit: Visit {
+      every other in 0..geometry.page_count {
+        if visit.before.geometry == geometry
+            and visit.after.has_no_blank_root()
+            and visit.page_fits(other, Chip.write.calls) {
+          is_as_staged(visit, other, staged[..done], root.page())
+        }
+      }
+    }
+
+    write_page(page.home, page.bytes)
+  }
+
+  prove every card: Image {
+    if card.geometry == geometry and card.pages[root.page()] == root_bytes {
+      card.root_in(root.page()) == root
+    }
+  }
+
+  prove every visit: Visit {
+    if visit.before.geometry == geometry
+        and visit.after.has_no_blank_root()
+        and every other in root_pages..geometry.page_count {
+          visit.page_fits(other, Chip.write.calls)
+        } {
+      holds_staged(visit.after, staged)
+    }
+  }
+
   write_root(root.page(), root_bytes)
 }
 
@@ -172,8 +311,25 @@ fn Volume.groups(self, patches: [Patch]) -> List<Group> {
 
 // Gives each of these loaded pages a spare for its home, in memory only.
 fn Volume.move_pages(edit self, pages: [Size], spares: [u8]) -> List<Staged> {
+  proved require are_sound_homes(spares, @geometry)
+    and every spare in spares { not @homes.has(spare) }
+  claim result.size == pages.size <= spares.size
+  claim every index, page in result {
+    page.home == spares[index] and page.bytes.size == @geometry.page_size
+  }
+
+  claim @has_moved(old self, result)
+
   var staged = List<Staged>()
   for index, page in pages {
+    invariant staged.size == index <= spares.size
+    invariant every at, done in staged {
+      done.home == spares[at] and done.bytes.size == @geometry.page_size
+    }
+
+    invariant every spare in spares[index..] { not @homes.has(spare) }
+    invariant @has_moved(old self, staged)
+
     staged.push(Staged { home: spares[index], bytes: @move_page(page, spares[index]) })
   }
 
@@ -182,6 +338,16 @@ fn Volume.move_pages(edit self, pages: [Size], spares: [u8]) -> List<Staged> {
 
 // Notes a page's new home in the map or in the root, and returns the bytes to write there.
 fn Volume.move_page(edit self, page: Size, home: u8) -> List<u8> {
+  proved require root_pages <= home < @geometry.page_count and not @homes.has(home)
+  claim result.size == @geometry.page_size
+  claim @geometry == old @geometry and @root.generation == old @root.generation
+  claim page < @homes.size and @homes == (old @homes).with_item_at(page, home)
+  claim every card: Image {
+    if (old self).is_stored_in(card) and card.pages.get(home) == result {
+      @is_stored_in(card) and @contents(card) == (old self).contents(card)
+    }
+  }
+
   data_pages = Int(@root.data_pages)
   if page >= data_pages {
     @root.map_homes[page - data_pages] = home
@@ -196,13 +362,16 @@ fn Volume.move_page(edit self, page: Size, home: u8) -> List<u8> {
 }
 
 fn spare_pages(homes: [u8], geometry: Geometry) -> List<u8> {
-  claim every spare in result { spare >= root_pages and not homes.has(spare) }
+  claim are_sound_homes(result, geometry) and every spare in result { not homes.has(spare) }
 
   var is_home = [false; 256]
   for home in homes { is_home[home] = true }
 
   var spares = List<u8>()
   for page in root_pages..geometry.page_count {
+    invariant are_sound_homes(spares, geometry)
+      and every spare in spares { spare < page and not homes.has(spare) }
+
     if not is_home[page] { spares.push(u8(page)) }
   }
 

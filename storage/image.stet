@@ -80,3 +80,60 @@ pub spec fn Image.shown(self) -> [u8]? {
 
   @contents(root)
 }
+
+// The two cards hold the same in each of these pages.
+pub spec fn Image.agrees_with(self, other: Image, pages: [u8]) -> Bool {
+  @geometry == other.geometry and every page in pages { @pages.get(page) == other.pages.get(page) }
+}
+
+// A card shows the same for as long as it keeps its current root, and the homes that that names.
+pub proof fn only_the_root_and_homes_matter(before: Image, after: Image, root: Root) {
+  require before.root() == root, after.root() == root, after.agrees_with(before, before.homes(root))
+  claim after.shown() == before.shown()
+
+  prove every index, home in root.map_homes { before.homes(root)[root.data_pages + index] == home }
+  prove every page in 0..root.data_pages { page / before.geometry.page_size < root.map_homes.size }
+  prove after.homes(root) == before.homes(root)
+  prove every page in 0..root.data_pages { after.home(root, page) == before.homes(root)[page] }
+  prove after.contents(root) == before.contents(root)
+}
+
+// A card as it came to the reader, and as it left.
+pub spec type Visit { pub readonly before: Image, pub readonly after: Image }
+  claim @after.geometry == @before.geometry
+
+// The writes so far could have turned the one card into the other.
+pub spec fn Visit.fits_writes(self) -> Bool {
+  @after.has_no_blank_root()
+    and every page in 0..@before.pages.size { @page_fits(page, Chip.write.calls) }
+}
+
+// A page of zeros doesn't pass for a root. That's so on every size of card, which a test tries.
+pub spec fn Image.has_no_blank_root(self) -> Bool {
+  every page in 0..root_pages {
+    @root_in(page) is none or any byte in @pages[page] { byte != 0 }
+  }
+}
+
+// A page holds what was last written to it. If that write was torn, it may hold anything, except
+// that noise is taken never to pass for a whole root.
+pub spec fn Visit.page_fits(self, page: Int, writes: [CallOf<Chip.write>]) -> Bool {
+  last = writes.last() else return @keeps(page)
+  if last.args.page != page { return @page_fits(page, writes[..writes.size - 1]) }
+  if @after.pages.get(page) == last.args.bytes { return true }
+  last.result is none and (page >= root_pages or @keeps(page) or @after.root_in(page) is none)
+}
+
+pub spec fn Visit.keeps(self, page: Int) -> Bool {
+  @after.pages.get(page) == @before.pages.get(page)
+}
+
+pub proof fn kept_pages_show_the_same() {
+  claim every visit: Visit {
+    if every page in 0..visit.before.pages.size { visit.keeps(page) } {
+      visit.after.shown() == visit.before.shown()
+    }
+  } by {
+    prove visit.after.pages == visit.before.pages
+  }
+}

@@ -34,6 +34,15 @@ test "a blank page isn't a root, and nor is one from another size of card" {
   expect decode(sample().encode(small), Geometry { ..small, page_count: 65 }) is none
 }
 
+// The proof of all or none relies on this.
+test "a page of zeros isn't a root on any size of card" {
+  for page_size in [16, 32, 64, 128, 256] {
+    for page_count in 4..=256 {
+      expect decode(List.filled(page_size, u8(0)), Geometry { page_size, page_count }) is none
+    }
+  }
+}
+
 test "a root whose counts don't fit its page is rejected, even with a good checksum" {
   var bytes: List<u8> = [0, each(u8(20), u8(255)), 3]
   bytes.grow_to(12, 0)

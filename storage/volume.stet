@@ -9,11 +9,11 @@
 // The old homes are spare from then on, so nothing ever has to be copied back. A few changed bytes
 // can skip the copy and stay in the root, as patches that are laid over a page when it's read.
 
-part commit, view
+part commit, lemmas, view
 
 import ../chip { Chip, Geometry }
 import ../problem { Problem, Shortage }
-import ./image { Image, are_sound_homes, chip_holds, has_sound_patches }
+import ./image { Image, Visit, are_sound_homes, chip_holds, has_sound_patches }
 import ./root as roots { Patch, Root, map_pages_for, patch_room, patched, root_pages }
 import ./staging { DataPage, Group }
 
@@ -27,6 +27,7 @@ pub type Volume {
   drafts: Map<Size, Draft>,
 }
   claim @homes.size == @root.data_pages + @root.map_homes.size
+  claim @homes[@root.data_pages..] == @root.map_homes
   claim @root.map_homes.size == map_pages_for(@root.data_pages, @geometry.page_size)
   claim are_sound_homes(@homes, @geometry) and has_sound_patches(@root, @geometry)
   claim every page, draft in @drafts {

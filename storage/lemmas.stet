@@ -1,0 +1,187 @@
+// The steps from a volume's helpers to its claims. Nothing here is built.
+
+part of volume
+
+// The drafts are as they were earlier, except that they want these bytes.
+spec fn Volume.has_written(self, earlier: Volume, start: Int, bytes: [u8]) -> Bool {
+  @geometry == earlier.geometry
+    and @root == earlier.root
+    and @homes == earlier.homes
+    and (every page, _ in earlier.drafts { @drafts.has(page) })
+    and every page, draft in @drafts {
+      earlier.drafts.get(page) is some(was)
+        and draft.stored == was.stored
+        and every offset in 0..@geometry.page_size {
+          draft.wanted[offset]
+            == (bytes.get(page * @geometry.page_size + offset - start) else was.wanted[offset])
+        }
+    }
+}
+
+// Loading a page changes none of the volume's bytes.
+proof fn loading_keeps_bytes(now: Volume, earlier: Volume, card: Image) {
+  require now.only_loaded_since(earlier), now.has_read_from(card)
+
+  about now.only_loaded_since(earlier), now.has_read_from(card)
+  claim every page in 0..now.homes.size {
+    every offset in 0..now.geometry.page_size {
+      now.byte(card, page, offset) == earlier.byte(card, page, offset)
+    }
+  }
+
+  claim now.contents(card) == earlier.contents(card)
+  claim if earlier.is_open_on(card) { now.is_open_on(card) }
+}
+
+// These patches are for the first `pages` pages, and give those pages' bytes when they're laid over
+// their homes.
+spec fn Volume.is_described_by(self, patches: [Patch], pages: Int) -> Bool {
+  (every patch in patches { patch.page < pages and patch.offset < @geometry.page_size })
+    and every page in 0..pages {
+      every offset in 0..@geometry.page_size {
+        if @drafts.get(page) is some(draft) {
+          patched(patches, page, offset, draft.stored[offset]) == draft.wanted[offset]
+        } else {
+          every stored: u8 {
+            patched(patches, page, offset, stored) == patched(@root.patches, page, offset, stored)
+          }
+        }
+      }
+    }
+}
+
+// The only new patches are for the first `size` bytes of this page.
+spec fn adds_patches_for(page: Int, size: Int, before: [Patch], after: [Patch]) -> Bool {
+  (every patch in after {
+    if patch.page == page { patch.offset < size } else { before.has(patch) }
+  })
+    and every other in 0..page {
+      every offset in 0..256 {
+        every stored: u8 {
+          patched(after, other, offset, stored) == patched(before, other, offset, stored)
+        }
+      }
+    }
+}
+
+// Only the pages' homes matter to a volume.
+proof fn only_homes_matter(volume: Volume, card: Image, other: Image) {
+  require volume.is_stored_in(card), other.agrees_with(card, volume.homes)
+  claim volume.is_stored_in(other) and volume.contents(other) == volume.contents(card)
+}
+
+// A root with the volume's map homes and patches makes the card show the volume's bytes.
+proof fn root_shows_volume(volume: Volume, root: Root, card: Image) {
+  require volume.is_stored_in(card), card.root() == root
+  require root.data_pages == volume.root.data_pages, root.map_homes == volume.root.map_homes
+  require volume.is_described_by(root.patches, volume.homes.size)
+  claim card.shown() == volume.contents(card)
+
+  prove every page in 0..volume.homes.size { card.home(root, page) == volume.homes[page] }
+  prove card.homes(root) == volume.homes
+  prove card.contents(root) == volume.contents(card)
+}
+
+spec fn holds_staged(card: Image, staged: [Staged]) -> Bool {
+  every page in staged { card.pages.get(page.home) == page.bytes }
+}
+
+// Once the staged pages are on the card, the volume has the bytes that it had earlier.
+spec fn Volume.has_moved(self, earlier: Volume, staged: [Staged]) -> Bool {
+  @geometry == earlier.geometry
+    and @root.generation == earlier.root.generation
+    and every card: Image {
+      if earlier.is_stored_in(card) and holds_staged(card, staged) {
+        @is_stored_in(card) and @contents(card) == earlier.contents(card)
+      }
+    }
+}
+
+// A page that's been staged holds its new bytes. Any other is as it was, unless it's a cleared
+// root.
+spec fn is_as_staged(visit: Visit, page: Int, staged: [Staged], root_page: Int) -> Bool {
+  (every written in staged {
+    written.home != page or visit.after.pages.get(page) == written.bytes
+  })
+    and (visit.keeps(page)
+      or (any written in staged { written.home == page })
+      or (page == root_page and 0 <= page < root_pages and visit.after.root_in(page) is none))
+}
+
+// Every page is as it was, apart from the staged ones and the new root's.
+spec fn keeps_the_rest(visit: Visit, staged: [Staged], root: Root) -> Bool {
+  every page in 0..visit.before.pages.size {
+    page == root.page() or visit.keeps(page) or any written in staged { written.home == page }
+  }
+}
+
+spec fn has_stored(visit: Visit, staged: [Staged], root: Root) -> Bool {
+  holds_staged(visit.after, staged) and visit.after.root_in(root.page()) == root
+}
+
+spec fn has_no_new_root(visit: Visit, root: Root) -> Bool {
+  visit.keeps(root.page()) or visit.after.root_in(root.page()) is none
+}
+
+// The staged pages go to spares, and the root is the next in turn.
+spec fn Volume.may_store(self, staged: [Staged], root: Root) -> Bool {
+  root.generation == (@root.generation + 1) % 256
+    and every page in staged { page.home >= root_pages and not @homes.has(page.home) }
+}
+
+proof fn storing_keeps_what_is_shown(opened: Volume, staged: [Staged], root: Root, visit: Visit) {
+  require opened.may_store(staged, root),
+    opened.is_open_on(visit.before),
+    keeps_the_rest(visit, staged, root)
+  claim visit.after.agrees_with(visit.before, opened.homes)
+  claim visit.after.root_in(opened.root.page()) == opened.root
+
+  prove visit.keeps(opened.root.page())
+  prove every home in opened.homes { visit.keeps(home) }
+}
+
+proof fn whole_root_shows_all(opened: Volume, moved: Volume, staged: [Staged], root: Root) {
+  require opened.may_store(staged, root), moved.has_moved(opened, staged)
+  require root.data_pages == moved.root.data_pages, root.map_homes == moved.root.map_homes
+  require moved.is_described_by(root.patches, moved.homes.size)
+  claim every visit: Visit {
+    if opened.is_open_on(visit.before)
+        and keeps_the_rest(visit, staged, root)
+        and has_stored(visit, staged, root) {
+      visit.after.shown() == opened.contents(visit.before)
+    }
+  } by {
+    storing_keeps_what_is_shown(opened, staged, root, visit)
+    only_homes_matter(opened, visit.before, visit.after)
+    prove visit.after.root() == root
+    root_shows_volume(moved, root, visit.after)
+  }
+}
+
+proof fn torn_root_shows_none(opened: Volume, staged: [Staged], root: Root) {
+  require opened.may_store(staged, root)
+  claim every visit: Visit {
+    if opened.is_open_on(visit.before)
+        and keeps_the_rest(visit, staged, root)
+        and has_no_new_root(visit, root) {
+      visit.after.shown() == visit.before.shown()
+    }
+  } by {
+    storing_keeps_what_is_shown(opened, staged, root, visit)
+    prove visit.after.root() == opened.root
+    image.only_the_root_and_homes_matter(visit.before, visit.after, opened.root)
+  }
+}
+
+proof fn nothing_to_commit(volume: Volume) {
+  require volume.is_described_by(volume.root.patches, volume.homes.size)
+  claim every visit: Visit {
+    if volume.is_open_on(visit.before)
+        and every page in 0..visit.before.pages.size { visit.keeps(page) } {
+      visit.after.shown() == volume.contents(visit.before)
+    }
+  } by {
+    prove visit.after.pages == visit.before.pages
+    root_shows_volume(volume, volume.root, visit.before)
+  }
+}
