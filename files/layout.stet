@@ -25,6 +25,57 @@ pub type Place = fixed(Area) | cyclic(Area, Size) | counter(Size)
 
 pub data Layout { places: Map<Text, Place>, directory_start: Size, file_bytes: Size, pages: Size }
 
+// The bytes from `start` up to `end`.
+pub spec data Span { start: Int, end: Int }
+
+pub spec fn Span.is_apart_from(self, other: Span) -> Bool {
+  @end <= other.start or other.end <= @start
+}
+
+pub spec fn Span.is_within(self, start: Int, end: Int) -> Bool { start <= @start and @end <= end }
+
+// Where a file's count or position is.
+pub spec fn Place.number_span(self) -> Span? {
+  match self {
+    :fixed(_) => none
+    :cyclic(_, at) => Span { start: at, end: at + position_size }
+    :counter(at) => Span { start: at, end: at + counter_size }
+  }
+}
+
+pub spec fn Place.records_span(self) -> Span? {
+  match self {
+    :fixed(area) | :cyclic(area, _) => Span {
+      start: area.start,
+      end: area.start + area.records.size * area.records.count,
+    }
+    :counter(_) => none
+  }
+}
+
+// No two files share a byte. Their numbers are between the header and the directory, and their
+// records are between the directory and the end.
+pub spec fn are_apart(places: Map<Text, Place>, directory: Span, end: Int) -> Bool {
+  (every _, place in places {
+    (if place.number_span() is some(span) { span.is_within(header_size, directory.start) })
+      and (if place.records_span() is some(span) { span.is_within(directory.end, end) })
+  }) and do_not_overlap(places)
+}
+
+pub spec fn do_not_overlap(places: Map<Text, Place>) -> Bool {
+  every path, place in places {
+    every other_path, other in places {
+      path == other_path
+        or ((if place.number_span() is some(a) and other.number_span() is some(b) {
+          a.is_apart_from(b)
+        })
+          and (if place.records_span() is some(a) and other.records_span() is some(b) {
+            a.is_apart_from(b)
+          }))
+    }
+  }
+}
+
 pub fn Area.record_start(self, slot: Size) -> Size {
   require slot < @records.count
 
@@ -32,6 +83,16 @@ pub fn Area.record_start(self, slot: Size) -> Size {
 }
 
 pub fn arrange(folders: [Folder], directory_size: Size, page_size: PageSize) -> Layout {
+  claim if succeeds {
+    spec directory = Span {
+      start: result.directory_start,
+      end: result.directory_start + directory_size,
+    }
+
+    directory.is_within(header_size, result.pages * page_size)
+      and are_apart(result.places, directory, result.pages * page_size)
+  }
+
   var files = by_path(folders)
   counter_bytes = counter_size * files.count(((_, kind)) => kind is :counter)
   position_bytes = position_size * files.count(((_, kind)) => kind is :cyclic(_))
@@ -44,7 +105,30 @@ pub fn arrange(folders: [Folder], directory_size: Size, page_size: PageSize) -> 
   files.sort_by(((_, kind)) => -(records_of(kind)?.size else 1).gcd(page_size))
   var places = Map<Text, Place>(), start = pages * page_size
   var next_counter = header_size, next_position = header_size + counter_bytes
-  for (path, kind) in take files {
+  spec sorted = files
+  prove counter_bytes == counter_size * sorted.count(((_, kind)) => kind is :counter)
+  prove position_bytes == position_size * sorted.count(((_, kind)) => kind is :cyclic(_))
+  prove record_bytes == sorted.sum(((_, kind)) => records_of(kind)?.total_size() else 0)
+  for done, (path, kind) in take files {
+    invariant next_counter
+      == header_size + counter_size * sorted[..done].count(((_, kind)) => kind is :counter)
+    invariant next_position
+      == header_size
+        + counter_bytes
+        + position_size * sorted[..done].count(((_, kind)) => kind is :cyclic(_))
+    invariant start
+      == pages * page_size
+        - sorted[..done].sum(((_, kind)) => records_of(kind)?.total_size() else 0)
+    invariant next_counter <= header_size + counter_bytes <= next_position <= directory_start
+    invariant directory_start + directory_size <= start <= pages * page_size
+    invariant do_not_overlap(places)
+    invariant every _, place in places {
+      (if place.number_span() is some(span) {
+        span.is_within(header_size, next_counter)
+          or span.is_within(header_size + counter_bytes, next_position)
+      }) and (if place.records_span() is some(span) { span.is_within(start, pages * page_size) })
+    }
+
     if places.has(path) { fail Problem.duplicate_name(path) }
     places[path] = match kind {
       :fixed(records) => {
