@@ -5,6 +5,7 @@
 pub module
 
 import ./chip { Chip, PageSize }
+import ./files/contents
 import ./files/directory
 import ./files/layout { Area, Place }
 import ./files/ring { Ring }
@@ -117,8 +118,8 @@ fn begin() -> Tap {
   if start + size > volume.size() { fail Problem.damaged }
 
   page_size = volume.geometry.page_size
-  folders = directory.decode(volume.read(start, size))
-  files = layout.arrange(folders, size, page_size) catch _ { fail Problem.damaged }
+  listing = volume.read(start, size)
+  (folders, files) = layout.from_directory(listing, page_size) else fail Problem.damaged
   if files.directory_start != start or files.pages * page_size != volume.size() {
     fail Problem.damaged
   }

@@ -55,10 +55,10 @@ pub spec fn Place.records_span(self) -> Span? {
 
 // No two files share a byte. Their numbers are between the header and the directory, and their
 // records are between the directory and the end.
-pub spec fn are_apart(places: Map<Text, Place>, directory: Span, end: Int) -> Bool {
+pub spec fn are_apart(places: Map<Text, Place>, listing: Span, end: Int) -> Bool {
   (every _, place in places {
-    (if place.number_span() is some(span) { span.is_within(header_size, directory.start) })
-      and (if place.records_span() is some(span) { span.is_within(directory.end, end) })
+    (if place.number_span() is some(span) { span.is_within(header_size, listing.start) })
+      and (if place.records_span() is some(span) { span.is_within(listing.end, end) })
   }) and do_not_overlap(places)
 }
 
@@ -84,13 +84,13 @@ pub fn Area.record_start(self, slot: Size) -> Size {
 
 pub fn arrange(folders: [Folder], directory_size: Size, page_size: PageSize) -> Layout {
   claim if succeeds {
-    spec directory = Span {
+    spec listing = Span {
       start: result.directory_start,
       end: result.directory_start + directory_size,
     }
 
-    directory.is_within(header_size, result.pages * page_size)
-      and are_apart(result.places, directory, result.pages * page_size)
+    listing.is_within(header_size, result.pages * page_size)
+      and are_apart(result.places, listing, result.pages * page_size)
   }
 
   var files = by_path(folders)
@@ -148,6 +148,13 @@ pub fn arrange(folders: [Folder], directory_size: Size, page_size: PageSize) -> 
   }
 
   Layout { places, directory_start, file_bytes: counter_bytes + record_bytes, pages }
+}
+
+// Returns the folders and the layout that a card's directory gives, or none if it's damaged.
+pub fn from_directory(bytes: [u8], page_size: PageSize) -> (List<Folder>, Layout)? {
+  folders = directory.decode(bytes) catch _ { return none }
+  files = arrange(folders, bytes.size, page_size) catch _ { return none }
+  (folders, files)
 }
 
 fn by_path(folders: [Folder]) -> List<(Text, Kind)> {

@@ -49,7 +49,7 @@ pub fn Ring.in_order(self, slots: [u8], record_size: Size) -> List<List<u8>> {
 }
 
 // The records from oldest to newest, given what each slot holds.
-spec fn Ring.history(self, slots: [List<u8>]) -> [List<u8>] {
+pub spec fn Ring.history(self, slots: [List<u8>]) -> [List<u8>] {
   range_list(0, @size()).map(index => slots[@slot(index)])
 }
 
