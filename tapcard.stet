@@ -5,12 +5,15 @@
 pub module
 
 import ./chip { Chip, PageSize }
-import ./files/contents
+import ./files/contents {
+  Contents, contents_at, differ_only_at, file_in, has_places, u16_at, u32_at,
+}
 import ./files/directory
 import ./files/layout { Area, Place }
 import ./files/ring { Ring }
 import ./problem
-import ./storage/volume as volumes { Volume }
+import ./storage/image { Image, chip_holds }
+import ./storage/volume as volumes { Volume, overwritten }
 
 pub type Records = directory.Records
 
@@ -63,6 +66,42 @@ pub unique type Tap {
   written: List<Written> = [],
 }
   claim every method { Chip.write never called }
+
+// The tap began on this card, and all that the chip has answered in this call came from it.
+internal spec fn Tap.is_on(self, card: Image) -> Bool {
+  chip_holds(card)
+    and @volume.is_open_on(card)
+    and has_places(@bytes(card), @volume.geometry.page_size, @places)
+}
+
+internal spec fn Tap.bytes(self, card: Image) -> [u8] { @volume.contents(card) }
+
+// A file as it will be if this tap is committed.
+internal spec fn Tap.file(self, card: Image, path: Str) -> Contents? {
+  file_in(@bytes(card), card.geometry.page_size, path)
+}
+
+// A call that succeeds gives its file the `wanted` contents, and changes no other. One that fails
+// changes nothing, and either couldn't read the card or had nothing that it could do.
+internal spec fn Tap.follows(
+  self,
+  earlier: Tap,
+  card: Image,
+  path: Str,
+  wanted: Contents?,
+  has_failed: Bool,
+) -> Bool {
+  @is_on(card)
+    and if has_failed {
+      @bytes(card) == earlier.bytes(card)
+        and @written == earlier.written
+        and (wanted is none or Chip.read failed _)
+    } else {
+      wanted is not none and @file(card, path) == wanted and every other: Text {
+        other == path or @file(card, other) == earlier.file(card, other)
+      }
+    }
+}
 
 // A range of the volume that the tap wrote for a file.
 data Written { path: Text, start: Size, size: Size }
@@ -144,6 +183,18 @@ fn Tap.slots(self, path: Str) -> (Area, Ring) {
 }
 
 fn Tap.read_ring(self, area: Area, at: Size) -> Ring {
+  claim if succeeds { result.capacity == area.records.count }
+  claim every card: Image {
+    spec position = u16_at(@bytes(card), at)
+    if chip_holds(card) {
+      if succeeds {
+        result.position == position
+      } else {
+        Chip.read failed _ or position >= 2 * area.records.count
+      }
+    }
+  }
+
   position = @volume.read(at, layout.position_size).load_le16(0)
   if position >= 2 * area.records.count { fail Problem.damaged }
   Ring { capacity: area.records.count, position }
@@ -167,14 +218,38 @@ pub fn Tap.records(self, path: Str) -> List<List<u8>> fails Problem uses Chip {
 
 // Replaces a record of a fixed file. Only the bytes that differ have a cost.
 pub fn Tap.write(edit self, path: Str, index: Int, record: [u8]) fails Problem uses Chip {
+  claim every card: Image {
+    spec wanted = (old self).file(card, path)?.after_write(index, record)
+    if (old self).is_on(card) { @follows(old self, card, path, wanted, fails) }
+  }
+
   :fixed(area) = @place(path) else fail Problem.wrong_kind(path)
   if not (0 <= index < area.records.count) { fail Problem.no_such_record(path, index) }
   if record.size != area.records.size { fail Problem.wrong_record_size(path, area.records.size) }
   @put(path, area.record_start(index), record)
+  prove every card: Image {
+    if (old self).is_on(card) {
+      @follows(old self, card, path, (old self).file(card, path)?.after_write(index, record), false)
+    }
+  } by {
+    contents.write_changes_one_record((old self).bytes(card), area, index, record)
+    contents.other_files_stay(
+      (old self).bytes(card),
+      @bytes(card),
+      card.geometry.page_size,
+      @places,
+      path,
+    )
+  }
 }
 
 // Adds a record to a cyclic file. If the file is full, its oldest record is dropped.
 pub fn Tap.append(edit self, path: Str, record: [u8]) fails Problem uses Chip {
+  claim every card: Image {
+    spec wanted = (old self).file(card, path)?.after_append(record)
+    if (old self).is_on(card) { @follows(old self, card, path, wanted, fails) }
+  }
+
   :cyclic(area, at) = @place(path) else fail Problem.wrong_kind(path)
   if record.size != area.records.size { fail Problem.wrong_record_size(path, area.records.size) }
 
@@ -183,6 +258,27 @@ pub fn Tap.append(edit self, path: Str, record: [u8]) fails Problem uses Chip {
   order = @read_ring(area, at)
   @put(path, area.record_start(order.next_slot()), record)
   @put(path, at, order.after_append().position.le_bytes())
+  prove every card: Image {
+    if (old self).is_on(card) {
+      @follows(old self, card, path, (old self).file(card, path)?.after_append(record), false)
+    }
+  } by {
+    contents.append_adds_one_record(
+      (old self).bytes(card),
+      area,
+      at,
+      order,
+      record,
+      order.after_append().position.le_bytes(),
+    )
+    contents.other_files_stay(
+      (old self).bytes(card),
+      @bytes(card),
+      card.geometry.page_size,
+      @places,
+      path,
+    )
+  }
 }
 
 pub fn Tap.count(self, path: Str) -> Int fails Problem uses Chip {
@@ -192,11 +288,31 @@ pub fn Tap.count(self, path: Str) -> Int fails Problem uses Chip {
 
 // Adds to a counter, or takes from it if `amount` is negative.
 pub fn Tap.add(edit self, path: Str, amount: Int) fails Problem uses Chip {
+  claim every card: Image {
+    spec wanted = (old self).file(card, path)?.after_add(amount)
+    if (old self).is_on(card) { @follows(old self, card, path, wanted, fails) }
+  }
+
   :counter(at) = @place(path) else fail Problem.wrong_kind(path)
   @volume.load(at, layout.counter_size)
   count = @volume.read(at, layout.counter_size).load_le32(0)
   total = count_after(count, amount) else fail Problem.count_out_of_range(path)
   @put(path, at, total.le_bytes())
+  prove every card: Image {
+    if (old self).is_on(card) {
+      @follows(old self, card, path, (old self).file(card, path)?.after_add(amount), false)
+    }
+  } by {
+    prove u32_at((old self).bytes(card), at) == count
+    contents.count_reads_back((old self).bytes(card), at, total)
+    contents.other_files_stay(
+      (old self).bytes(card),
+      @bytes(card),
+      card.geometry.page_size,
+      @places,
+      path,
+    )
+  }
 }
 
 fn count_after(count: u32, amount: Int) -> u32? {

@@ -198,3 +198,10 @@ pub proof fn append_adds_one_record(
   ring.append_drops_only_the_oldest(order, slots_in(before, area), record)
   prove u16_at(after, at) == order.after_append().position
 }
+
+pub proof fn count_reads_back(before: [u8], at: Size, count: u32) {
+  require at + 4 <= before.size
+  claim u32_at(overwritten(before, at, count.le_bytes()), at) == count
+
+  prove u32_at(count.le_bytes(), 0) == count
+}

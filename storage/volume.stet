@@ -267,6 +267,12 @@ pub fn Volume.read(self, start: Size, size: Size) -> List<u8> {
 pub fn Volume.load(edit self, start: Size, size: Size) {
   claim @only_loaded_since(old self)
   claim every card: Image {
+    if chip_holds(card) and (old self).is_open_on(card) {
+      @is_open_on(card) and @contents(card) == (old self).contents(card)
+    }
+  }
+
+  claim every card: Image {
     if chip_holds(card) and (old self).has_read_from(card) { @has_read_from(card) }
   }
 
@@ -295,7 +301,7 @@ pub fn Volume.load(edit self, start: Size, size: Size) {
 // Changes bytes in memory only. If it fails, it has changed none.
 pub fn Volume.write(edit self, start: Size, bytes: [u8]) {
   require start + bytes.size <= @size()
-  claim @size() == (old self).size()
+  claim @geometry == old @geometry and @size() == (old self).size()
   claim every card: Image {
     if chip_holds(card) and (old self).is_open_on(card) {
       @contents(card)
