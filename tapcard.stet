@@ -6,7 +6,7 @@ pub module
 
 import ./chip { Chip, PageSize }
 import ./files/contents {
-  Contents, contents_at, differ_only_at, file_in, has_places, u16_at, u32_at,
+  Contents, contents_at, differ_only_at, file_in, has_places, slots_in, u16_at, u32_at,
 }
 import ./files/directory
 import ./files/layout { Area, Place }
@@ -149,6 +149,11 @@ fn staging_by_file(written: [Written], copied: [Size], page_size: PageSize) -> M
 }
 
 fn begin() -> Tap {
+  // A tap begins with just the files that the card shows.
+  claim every card: Image {
+    if succeeds and chip_holds(card) { result.is_on(card) and card.shown() == result.bytes(card) }
+  }
+
   volume = volumes.open()
   if volume.size() < layout.header_size { fail Problem.damaged }
   header = volume.read(0, layout.header_size)
@@ -163,6 +168,14 @@ fn begin() -> Tap {
     fail Problem.damaged
   }
 
+  prove every card: Image {
+    if chip_holds(card) { has_places(volume.contents(card), page_size, files.places) }
+  } by {
+    spec bytes = volume.contents(card)
+    prove u16_at(bytes, 0) == start and u16_at(bytes, 2) == size
+    prove contents.part(bytes, start, size) == listing
+  }
+
   Tap { volume, folders, places: files.places }
 }
 
@@ -175,6 +188,18 @@ fn Tap.put(edit self, path: Str, start: Size, bytes: [u8]) {
 
 // Returns a file's slots, and the order of the records in them.
 fn Tap.slots(self, path: Str) -> (Area, Ring) {
+  claim if succeeds { result.1.capacity == result.0.records.count }
+  claim every card: Image {
+    spec records = @file(card, path)?.records()
+    if @is_on(card) {
+      if succeeds {
+        records == result.1.history(slots_in(@bytes(card), result.0))
+      } else {
+        records is none or Chip.read failed _
+      }
+    }
+  }
+
   match @place(path) {
     :fixed(area) => (area, ring.full(area.records.count))
     :cyclic(area, at) => (area, @read_ring(area, at))
@@ -201,10 +226,26 @@ fn Tap.read_ring(self, area: Area, at: Size) -> Ring {
 }
 
 // Returns how many records a fixed or cyclic file has now.
-pub fn Tap.record_count(self, path: Str) -> Size fails Problem uses Chip { @slots(path).1.size() }
+pub fn Tap.record_count(self, path: Str) -> Size fails Problem uses Chip {
+  claim every card: Image {
+    spec records = @file(card, path)?.records()
+    if @is_on(card) {
+      if succeeds { records?.size == result } else { records is none or Chip.read failed _ }
+    }
+  }
+
+  @slots(path).1.size()
+}
 
 // Returns one record, counting from 0. In a cyclic file, record 0 is the oldest.
 pub fn Tap.record(self, path: Str, index: Int) -> List<u8> fails Problem uses Chip {
+  claim every card: Image {
+    spec record = @file(card, path)?.record(index)
+    if @is_on(card) {
+      if succeeds { record == result } else { record is none or Chip.read failed _ }
+    }
+  }
+
   (area, order) = @slots(path)
   if not (0 <= index < order.size()) { fail Problem.no_such_record(path, index) }
   @volume.read(area.record_start(order.slot(index)), area.records.size)
@@ -212,8 +253,24 @@ pub fn Tap.record(self, path: Str, index: Int) -> List<u8> fails Problem uses Ch
 
 // Returns all of a file's records. A cyclic file's go from oldest to newest.
 pub fn Tap.records(self, path: Str) -> List<List<u8>> fails Problem uses Chip {
+  claim every card: Image {
+    spec records = @file(card, path)?.records()
+    if @is_on(card) {
+      if succeeds { records == result } else { records is none or Chip.read failed _ }
+    }
+  }
+
   (area, order) = @slots(path)
-  order.in_order(@volume.read(area.start, order.size() * area.records.size), area.records.size)
+  in_use = @volume.read(area.start, order.size() * area.records.size)
+  prove every card: Image {
+    if @is_on(card) {
+      order.in_order(in_use, area.records.size) == order.history(slots_in(@bytes(card), area))
+    }
+  } by {
+    contents.history_reads_back(@bytes(card), area, order, in_use)
+  }
+
+  order.in_order(in_use, area.records.size)
 }
 
 // Replaces a record of a fixed file. Only the bytes that differ have a cost.
@@ -282,6 +339,13 @@ pub fn Tap.append(edit self, path: Str, record: [u8]) fails Problem uses Chip {
 }
 
 pub fn Tap.count(self, path: Str) -> Int fails Problem uses Chip {
+  claim every card: Image {
+    spec count = @file(card, path)?.count()
+    if @is_on(card) {
+      if succeeds { count == result } else { count is none or Chip.read failed _ }
+    }
+  }
+
   :counter(at) = @place(path) else fail Problem.wrong_kind(path)
   @volume.read(at, layout.counter_size).load_le32(0)
 }

@@ -42,6 +42,12 @@ pub spec fn Contents.records(self) -> List<List<u8>>? {
   }
 }
 
+pub spec fn Contents.record(self, index: Int) -> List<u8>? { (try @records()).get(index) }
+
+pub spec fn Contents.count(self) -> Int? {
+  if self is :counter(count) { count } else { none }
+}
+
 pub spec fn part(bytes: [u8], start: Int, size: Int) -> [u8] {
   range_list(0, size).map(offset => bytes.get(start + offset) else 0)
 }
@@ -204,4 +210,20 @@ pub proof fn count_reads_back(before: [u8], at: Size, count: u32) {
   claim u32_at(overwritten(before, at, count.le_bytes()), at) == count
 
   prove u32_at(count.le_bytes(), 0) == count
+}
+
+pub proof fn history_reads_back(bytes: [u8], area: Area, order: Ring, in_use: [u8]) {
+  spec size = area.records.size
+
+  require order.capacity == area.records.count,
+    in_use == part(bytes, area.start, order.size() * size)
+
+  claim order.in_order(in_use, size) == order.history(slots_in(bytes, area))
+
+  prove every index in 0..order.size() {
+    order.in_order(in_use, size)[index] == part(bytes, area.start + order.slot(index) * size, size)
+  } by {
+    prove order.slot(index) < order.size()
+    prove order.slot(index) * size + size <= order.size() * size
+  }
 }

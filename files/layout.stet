@@ -76,6 +76,12 @@ pub spec fn do_not_overlap(places: Map<Text, Place>) -> Bool {
   }
 }
 
+pub spec fn Layout.is_sound(self, directory_size: Int, page_size: Int) -> Bool {
+  listing = Span { start: @directory_start, end: @directory_start + directory_size }
+  listing.is_within(header_size, @pages * page_size)
+    and are_apart(@places, listing, @pages * page_size)
+}
+
 pub fn Area.record_start(self, slot: Size) -> Size {
   require slot < @records.count
 
@@ -83,15 +89,7 @@ pub fn Area.record_start(self, slot: Size) -> Size {
 }
 
 pub fn arrange(folders: [Folder], directory_size: Size, page_size: PageSize) -> Layout {
-  claim if succeeds {
-    spec listing = Span {
-      start: result.directory_start,
-      end: result.directory_start + directory_size,
-    }
-
-    listing.is_within(header_size, result.pages * page_size)
-      and are_apart(result.places, listing, result.pages * page_size)
-  }
+  claim if succeeds { result.is_sound(directory_size, page_size) }
 
   var files = by_path(folders)
   counter_bytes = counter_size * files.count(((_, kind)) => kind is :counter)
@@ -152,6 +150,8 @@ pub fn arrange(folders: [Folder], directory_size: Size, page_size: PageSize) -> 
 
 // Returns the folders and the layout that a card's directory gives, or none if it's damaged.
 pub fn from_directory(bytes: [u8], page_size: PageSize) -> (List<Folder>, Layout)? {
+  claim if result is some((_, files)) { files.is_sound(bytes.size, page_size) }
+
   folders = directory.decode(bytes) catch _ { return none }
   files = arrange(folders, bytes.size, page_size) catch _ { return none }
   (folders, files)
