@@ -1,6 +1,9 @@
 // This file is only here for its proofs, and the package's users can't import it.
 
-import ./tapcard
+import ./chip { Chip }
+import ./files/contents { Contents, file_in }
+import ./storage/image { Image, Visit, chip_holds }
+import ./tapcard { Problem, Tap }
 
 // The claims of a function that takes a closure are only proved if something calls it.
 pub fn any_update(allowance: Size, path: Str, index: Int, record: [u8], amount: Int) {
@@ -9,4 +12,69 @@ pub fn any_update(allowance: Size, path: Str, index: Int, record: [u8], amount: 
     tap.append(path, record) catch _ {}
     tap.add(path, amount)
   })
+}
+
+pub type Step = write(Int, List<u8>) | append(List<u8>) | add(Int)
+pub data Call { path: Text, step: Step }
+
+// What a reader finds at this path on this card.
+spec fn file_on(card: Image, path: Str) -> Contents? {
+  file_in(try card.shown(), card.geometry.page_size, path)
+}
+
+// What these calls should make of the file at this path.
+spec fn file_after(card: Image, calls: [Call], path: Str) -> Contents? {
+  last = calls.last() else return file_on(card, path)
+  earlier = try file_after(card, calls[..calls.size - 1], path)
+  if last.path != path { return earlier }
+  match last.step {
+    :write(index, record) => earlier.after_write(index, record)
+    :append(record) => earlier.after_append(record)
+    :add(amount) => earlier.after_add(amount)
+  }
+}
+
+// One tap of any calls, on any card, which may be pulled during any read or write.
+pub fn all_or_none(allowance: Size, calls: [Call]) {
+  claim every visit: Visit {
+    spec has_all = every path: Text {
+      file_on(visit.after, path) == file_after(visit.before, calls, path)
+    }
+
+    spec has_none = visit.after.shown() == visit.before.shown()
+    if chip_holds(visit.before) and visit.fits_writes() {
+      if succeeds { has_all } else { has_none or (fails Problem.unconfirmed and has_all) }
+    }
+  }
+
+  // Otherwise a real card could break `chip_holds`, and the claim above would say nothing.
+  claim before Chip.read(_, _) { Chip.write never called }
+
+  proof image.kept_pages_show_the_same()
+  _ = tapcard.update(allowance, (edit tap) => perform(edit tap, calls))
+}
+
+fn perform(edit tap: Tap, calls: [Call]) {
+  claim Chip.write never called
+  claim every card: Image {
+    if succeeds and (old tap).is_on(card) and card.shown() == (old tap).bytes(card) {
+      tap.is_on(card) and every path: Text { tap.file(card, path) == file_after(card, calls, path) }
+    }
+  }
+
+  for done, call in calls {
+    invariant every card: Image {
+      if (old tap).is_on(card) and card.shown() == (old tap).bytes(card) {
+        tap.is_on(card) and every path: Text {
+          tap.file(card, path) == file_after(card, calls[..done], path)
+        }
+      }
+    }
+
+    match call.step {
+      :write(index, record) => tap.write(call.path, index, record)
+      :append(record) => tap.append(call.path, record)
+      :add(amount) => tap.add(call.path, amount)
+    }
+  }
 }

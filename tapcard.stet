@@ -154,26 +154,35 @@ fn begin() -> Tap {
     if succeeds and chip_holds(card) { result.is_on(card) and card.shown() == result.bytes(card) }
   }
 
+  // Only a failed read stops it on a card that has files.
+  claim every card: Image {
+    if fails and chip_holds(card) and card.shown() is some(bytes) {
+      Chip.read failed _ or contents.places_in(bytes, card.geometry.page_size) is none
+    }
+  }
+
   volume = volumes.open()
   if volume.size() < layout.header_size { fail Problem.damaged }
   header = volume.read(0, layout.header_size)
   start = Int(header.load_le16(0))
   size = Int(header.load_le16(2))
+  prove every card: Image {
+    if chip_holds(card) {
+      u16_at(volume.contents(card), 0) == start and u16_at(volume.contents(card), 2) == size
+    }
+  }
+
   if start + size > volume.size() { fail Problem.damaged }
 
   page_size = volume.geometry.page_size
   listing = volume.read(start, size)
+  prove every card: Image {
+    if chip_holds(card) { contents.part(volume.contents(card), start, size) == listing }
+  }
+
   (folders, files) = layout.from_directory(listing, page_size) else fail Problem.damaged
   if files.directory_start != start or files.pages * page_size != volume.size() {
     fail Problem.damaged
-  }
-
-  prove every card: Image {
-    if chip_holds(card) { has_places(volume.contents(card), page_size, files.places) }
-  } by {
-    spec bytes = volume.contents(card)
-    prove u16_at(bytes, 0) == start and u16_at(bytes, 2) == size
-    prove contents.part(bytes, start, size) == listing
   }
 
   Tap { volume, folders, places: files.places }

@@ -82,10 +82,16 @@ pub spec fn directory_span(bytes: [u8]) -> Span {
   Span { start: u16_at(bytes, 0), end: u16_at(bytes, 0) + u16_at(bytes, 2) }
 }
 
-// Where the files are, according to the volume's own directory.
+// Where the files are, according to the volume's own directory, or none if that's damaged.
 pub spec fn places_in(bytes: [u8], page_size: PageSize) -> Map<Text, Place>? {
+  if bytes.size < layout.header_size or directory_span(bytes).end > bytes.size { return none }
   listing = part(bytes, u16_at(bytes, 0), u16_at(bytes, 2))
-  (try layout.from_directory(listing, page_size)).1.places
+  (_, files) = try layout.from_directory(listing, page_size)
+  if files.directory_start != u16_at(bytes, 0) or files.pages * page_size != bytes.size {
+    return none
+  }
+
+  files.places
 }
 
 // What a reader finds at this path, or none if there's no such file.

@@ -40,6 +40,11 @@ pub fn Volume.commit(take self, allowance: Size) -> Outcome {
     Chip.write never called
   }
 
+  // Each write is a whole page of the card.
+  claim before Chip.write(page, bytes) {
+    page < (old @geometry).page_count and bytes.size == (old @geometry).page_size
+  }
+
   // It never writes over the current root, or any page that the card now shows.
   claim before Chip.write(page, _) {
     page != (old @root).page() and every home in old @homes { home != page }

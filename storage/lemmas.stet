@@ -185,3 +185,15 @@ proof fn nothing_to_commit(volume: Volume) {
     root_shows_volume(volume, volume.root, visit.before)
   }
 }
+
+proof fn page_is_in_contents(volume: Volume, page: Int) {
+  require 0 <= page < volume.root.data_pages
+
+  spec size = volume.geometry.page_size
+  claim page * size + size <= volume.size()
+  claim every card: Image {
+    every at in page * size..page * size + size {
+      volume.contents(card)[at] == volume.byte(card, page, at - page * size)
+    }
+  }
+}

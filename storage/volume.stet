@@ -90,7 +90,7 @@ pub fn open() -> Volume {
   }
 
   claim every card: Image {
-    if fails and not (fails Problem.pulled) and chip_holds(card) { card.shown() is none }
+    if fails and chip_holds(card) { Chip.read failed _ or card.shown() is none }
   }
 
   // What a card shows depends only on its roots and its homes.
@@ -193,6 +193,8 @@ fn read_slots(geometry: Geometry) -> Slots {
 }
 
 fn read_slot(page: Size, geometry: Geometry) -> Slot {
+  proved require page < root_pages
+
   bytes = read_page(page, geometry)
   if roots.decode(bytes, geometry) is some(root) and root.page() == page { return :whole(root) }
   if bytes.all(byte => byte == 0) { :blank } else { :torn }
@@ -234,9 +236,8 @@ pub fn Volume.read(self, start: Size, size: Size) -> List<u8> {
     if succeeds and chip_holds(card) { result == @contents(card)[start..start + size] }
   }
 
-  claim if fails {
-    fails Problem.pulled and Chip.read failed _ and not @has_loaded(start, size)
-  }
+  claim if fails { fails Problem.pulled and Chip.read failed _ }
+  claim if fails { not @has_loaded(start, size) }
 
   claim before Chip.read(page, _) {
     any home in @homes { home == page }
@@ -251,6 +252,7 @@ pub fn Volume.read(self, start: Size, size: Size) -> List<u8> {
     }
 
     offset = start + bytes.size - page * @geometry.page_size
+    proof page_is_in_contents(self, page)
     if @drafts.get(page) is some(draft) {
       bytes.extend(draft.wanted[offset..].first_items(size - bytes.size))
     } else {
@@ -367,6 +369,7 @@ fn Volume.draft(self, page: Size) -> edit Draft {
 }
 
 fn read_draft(page: Size, home: u8, root: Root, geometry: Geometry) -> Draft {
+  proved require home < geometry.page_count
   claim if fails { fails Problem.pulled and Chip.read failed _ }
   claim if succeeds {
     result.stored.size == geometry.page_size and result.wanted.size == geometry.page_size
@@ -391,6 +394,17 @@ fn read_draft(page: Size, home: u8, root: Root, geometry: Geometry) -> Draft {
 fn blank_page(geometry: Geometry) -> List<u8> { List.filled(geometry.page_size, u8(0)) }
 
 fn read_page(page: Size, geometry: Geometry) -> List<u8> {
+  proved require page < geometry.page_count
+  claim if succeeds {
+    result.size == geometry.page_size
+  } else {
+    fails Problem.pulled and Chip.read failed _
+  }
+
+  claim every card: Image {
+    if succeeds and chip_holds(card) { card.pages.get(page) == result }
+  }
+
   var bytes = blank_page(geometry)
   Chip.read(page, edit bytes) catch _ { fail Problem.pulled }
   bytes
