@@ -166,12 +166,6 @@ fn begin() -> Tap {
   header = volume.read(0, layout.header_size)
   start = Int(header.load_le16(0))
   size = Int(header.load_le16(2))
-  prove every card: Image {
-    if chip_holds(card) {
-      u16_at(volume.contents(card), 0) == start and u16_at(volume.contents(card), 2) == size
-    }
-  }
-
   if start + size > volume.size() { fail Problem.damaged }
 
   page_size = volume.geometry.page_size

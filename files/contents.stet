@@ -122,13 +122,6 @@ proof fn same_slots(before: [u8], after: [u8], area: Area) {
   }
 
   claim slots_in(after, area) == slots_in(before, area)
-
-  spec size = area.records.size
-  prove every slot in 0..area.records.count {
-    part(after, area.start + slot * size, size) == part(before, area.start + slot * size, size)
-  } by {
-    prove slot * size + size <= size * area.records.count
-  }
 }
 
 // Changing one file's bytes changes neither the directory nor any other file.
@@ -146,7 +139,6 @@ pub proof fn other_files_stay(
     other == path or file_in(after, page_size, other) == file_in(before, page_size, other)
   }
 
-  prove u16_at(after, 0) == u16_at(before, 0) and u16_at(after, 2) == u16_at(before, 2)
   prove part(after, u16_at(before, 0), u16_at(before, 2))
     == part(before, u16_at(before, 0), u16_at(before, 2))
   prove every other, place in places {
@@ -168,9 +160,6 @@ pub proof fn slot_is_written(bytes: [u8], area: Area, slot: Int, record: [u8]) {
   prove every other in 0..area.records.count {
     part(after, area.start + other * size, size)
       == if other == slot { record } else { part(bytes, area.start + other * size, size) }
-  } by {
-    prove other == slot or other * size + size <= slot * size or slot * size + size <= other * size
-    prove other * size + size <= size * area.records.count
   }
 }
 
@@ -208,14 +197,11 @@ pub proof fn append_adds_one_record(
   slot_is_written(before, area, order.next_slot(), record)
   same_slots(between, after, area)
   ring.append_drops_only_the_oldest(order, slots_in(before, area), record)
-  prove u16_at(after, at) == order.after_append().position
 }
 
 pub proof fn count_reads_back(before: [u8], at: Size, count: u32) {
   require at + 4 <= before.size
   claim u32_at(overwritten(before, at, count.le_bytes()), at) == count
-
-  prove u32_at(count.le_bytes(), 0) == count
 }
 
 pub proof fn history_reads_back(bytes: [u8], area: Area, order: Ring, in_use: [u8]) {
@@ -228,8 +214,5 @@ pub proof fn history_reads_back(bytes: [u8], area: Area, order: Ring, in_use: [u
 
   prove every index in 0..order.size() {
     order.in_order(in_use, size)[index] == part(bytes, area.start + order.slot(index) * size, size)
-  } by {
-    prove order.slot(index) < order.size()
-    prove order.slot(index) * size + size <= order.size() * size
   }
 }

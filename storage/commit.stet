@@ -117,7 +117,6 @@ fn Volume.load_pages(edit self, pages: [Size]) {
   claim if fails { fails Problem.pulled and Chip.read failed _ }
 
   for page in pages {
-    invariant @only_loaded_since(old self)
     invariant every card: Image {
       if chip_holds(card) and (old self).has_read_from(card) { @has_read_from(card) }
     }
@@ -264,7 +263,6 @@ fn Draft.add_patches(self, page: u8, edit patches: List<Patch>) {
   if @wanted == @stored { return }
   for offset, value in @wanted {
     invariant adds_patches_for(page, offset, old patches, patches)
-    invariant every at in 0..offset { patched(patches, page, at, @stored[at]) == @wanted[at] }
 
     if value != @stored[offset] { patches.push(Patch { page, offset: u8(offset), value }) }
   }
@@ -280,7 +278,6 @@ fn Volume.keep_patches(self, page: u8, edit patches: List<Patch>) {
   }
 
   for done, patch in @root.patches {
-    invariant adds_patches_for(page, @geometry.page_size, old patches, patches)
     invariant every offset in 0..256 {
       every stored: u8 {
         patched(patches, page, offset, stored)
@@ -328,11 +325,9 @@ fn Volume.move_pages(edit self, pages: [Size], spares: [u8]) -> List<Staged> {
   var staged = List<Staged>()
   for index, page in pages {
     invariant staged.size == index <= spares.size
-    invariant every at, done in staged {
-      done.home == spares[at] and done.bytes.size == @geometry.page_size
-    }
-
     invariant every spare in spares[index..] { not @homes.has(spare) }
+
+    // Moving a page changes where its bytes are, and never what they are.
     invariant @has_moved(old self, staged)
 
     staged.push(Staged { home: spares[index], bytes: @move_page(page, spares[index]) })

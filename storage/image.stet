@@ -92,7 +92,6 @@ pub proof fn only_the_root_and_homes_matter(before: Image, after: Image, root: R
   claim after.shown() == before.shown()
 
   prove every index, home in root.map_homes { before.homes(root)[root.data_pages + index] == home }
-  prove every page in 0..root.data_pages { page / before.geometry.page_size < root.map_homes.size }
   prove after.homes(root) == before.homes(root)
   prove every page in 0..root.data_pages { after.home(root, page) == before.homes(root)[page] }
   prove after.contents(root) == before.contents(root)
@@ -133,7 +132,5 @@ pub proof fn kept_pages_show_the_same() {
     if every page in 0..visit.before.pages.size { visit.keeps(page) } {
       visit.after.shown() == visit.before.shown()
     }
-  } by {
-    prove visit.after.pages == visit.before.pages
   }
 }

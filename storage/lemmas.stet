@@ -78,7 +78,6 @@ proof fn root_shows_volume(volume: Volume, root: Root, card: Image) {
   claim card.shown() == volume.contents(card)
 
   prove every page in 0..volume.homes.size { card.home(root, page) == volume.homes[page] }
-  prove card.homes(root) == volume.homes
   prove card.contents(root) == volume.contents(card)
 }
 
@@ -129,17 +128,6 @@ spec fn Volume.may_store(self, staged: [Staged], root: Root) -> Bool {
     and every page in staged { page.home >= root_pages and not @homes.has(page.home) }
 }
 
-proof fn storing_keeps_what_is_shown(opened: Volume, staged: [Staged], root: Root, visit: Visit) {
-  require opened.may_store(staged, root),
-    opened.is_open_on(visit.before),
-    keeps_the_rest(visit, staged, root)
-  claim visit.after.agrees_with(visit.before, opened.homes)
-  claim visit.after.root_in(opened.root.page()) == opened.root
-
-  prove visit.keeps(opened.root.page())
-  prove every home in opened.homes { visit.keeps(home) }
-}
-
 proof fn whole_root_shows_all(opened: Volume, moved: Volume, staged: [Staged], root: Root) {
   require opened.may_store(staged, root), moved.has_moved(opened, staged)
   require root.data_pages == moved.root.data_pages, root.map_homes == moved.root.map_homes
@@ -151,8 +139,9 @@ proof fn whole_root_shows_all(opened: Volume, moved: Volume, staged: [Staged], r
       visit.after.shown() == opened.contents(visit.before)
     }
   } by {
-    storing_keeps_what_is_shown(opened, staged, root, visit)
     only_homes_matter(opened, visit.before, visit.after)
+
+    // The old root is still whole, and the new one follows it.
     prove visit.after.root() == root
     root_shows_volume(moved, root, visit.after)
   }
@@ -167,7 +156,7 @@ proof fn torn_root_shows_none(opened: Volume, staged: [Staged], root: Root) {
       visit.after.shown() == visit.before.shown()
     }
   } by {
-    storing_keeps_what_is_shown(opened, staged, root, visit)
+    // The other page has no root, or still has the one before, so the old root is current.
     prove visit.after.root() == opened.root
     image.only_the_root_and_homes_matter(visit.before, visit.after, opened.root)
   }
@@ -181,7 +170,6 @@ proof fn nothing_to_commit(volume: Volume) {
       visit.after.shown() == volume.contents(visit.before)
     }
   } by {
-    prove visit.after.pages == visit.before.pages
     root_shows_volume(volume, volume.root, visit.before)
   }
 }

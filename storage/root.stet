@@ -66,11 +66,7 @@ pub fn Root.patch(self, page: Size, edit bytes: [u8]) {
     bytes[offset] == patched(@patches, page, offset, (old bytes)[offset])
   }
 
-  for done, patch in @patches {
-    invariant every offset in 0..bytes.size {
-      bytes[offset] == patched(@patches[..done], page, offset, (old bytes)[offset])
-    }
-
+  for patch in @patches {
     if patch.page == page { bytes[patch.offset] = patch.value }
   }
 }
