@@ -5,15 +5,13 @@
 pub module
 
 import ./chip { Chip, PageSize }
-import ./files/contents {
-  Contents, contents_at, differ_only_at, file_in, has_places, slots_in, u16_at, u32_at,
-}
+import ./files/contents { Contents, file_in, has_places, slots_in, u16_at, u32_at }
 import ./files/directory
 import ./files/layout { Area, Place }
 import ./files/ring { Ring }
 import ./problem
 import ./storage/image { Image, chip_holds }
-import ./storage/volume as volumes { Volume, overwritten }
+import ./storage/volume as volumes { Volume }
 
 pub type Records = directory.Records
 

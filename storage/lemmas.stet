@@ -185,3 +185,58 @@ proof fn page_is_in_contents(volume: Volume, page: Int) {
     }
   }
 }
+
+// Each draft is one of the first `count` map pages, with the root's patches laid over it.
+spec fn are_map_drafts(
+  drafts: Map<Size, Draft>,
+  root: Root,
+  count: Int,
+  geometry: Geometry,
+) -> Bool {
+  every page, draft in drafts {
+    root.data_pages <= page < root.data_pages + count
+      and draft.stored.size == geometry.page_size
+      and draft.wanted.size == geometry.page_size
+      and every offset in 0..geometry.page_size {
+        draft.wanted[offset] == patched(root.patches, page, offset, draft.stored[offset])
+      }
+  }
+}
+
+spec fn were_read_from(drafts: Map<Size, Draft>, root: Root, card: Image) -> Bool {
+  every page, draft in drafts {
+    root.map_homes.get(page - root.data_pages) is some(home)
+      and card.pages.get(home) == draft.stored
+  }
+}
+
+proof fn begins_as_shown(volume: Volume) {
+  spec root = volume.root
+
+  require are_map_drafts(volume.drafts, root, root.map_homes.size, volume.geometry)
+
+  claim every card: Image {
+    if card.geometry == volume.geometry
+        and card.root() == root
+        and card.homes(root) == volume.homes
+        and were_read_from(volume.drafts, root, card) {
+      volume.is_open_on(card) and card.shown() == volume.contents(card)
+    }
+  } by {
+    prove volume.has_read_from(card)
+    prove every page in 0..volume.homes.size {
+      every offset in 0..volume.geometry.page_size {
+        volume.byte(card, page, offset)
+          == patched(root.patches, page, offset, card.byte(volume.homes[page], offset))
+      }
+    }
+
+    prove every page in 0..root.data_pages { volume.homes[page] == card.home(root, page) }
+    prove every page in 0..root.data_pages {
+      page / volume.geometry.page_size < root.map_homes.size
+    }
+
+    prove volume.is_stored_in(card)
+    prove card.contents(root) == volume.contents(card)
+  }
+}

@@ -104,8 +104,6 @@ pub fn open() -> Volume {
   slots = read_slots(geometry)
   if slots.is_unformatted() { fail Problem.not_formatted }
   root = slots.current() else fail Problem.damaged
-  prove root.map_homes.size == map_pages_for(root.data_pages, geometry.page_size)
-  prove root.map_homes.size * geometry.page_size >= root.data_pages
   prove every card: Image {
     if chip_holds(card) {
       card.root() == root and card.homes(root)[root.data_pages..] == root.map_homes
@@ -124,36 +122,50 @@ pub fn open() -> Volume {
     fail Problem.damaged
   }
 
+  (homes, drafts) = read_map(root, geometry)
+  check_homes(homes, geometry)
+  volume = Volume { geometry, root, homes, drafts }
+  proof begins_as_shown(volume)
+  volume
+}
+
+// Returns every page's home, and the map's own pages.
+fn read_map(root: Root, geometry: Geometry) -> (List<u8>, Map<Size, Draft>) {
+  proved require root.map_homes.size == map_pages_for(root.data_pages, geometry.page_size)
+  proved require are_sound_homes(root.map_homes, geometry)
+  claim if fails { Chip.read failed _ }
+  claim every Chip.read(page, _) returned _ {
+    any home in root.map_homes { home == page }
+  }
+
+  claim if succeeds {
+    result.0.size == root.data_pages + root.map_homes.size
+      and result.0[root.data_pages..] == root.map_homes
+  }
+
+  claim if succeeds {
+    are_map_drafts(result.1, root, root.map_homes.size, geometry)
+  }
+
+  claim every card: Image {
+    if succeeds and chip_holds(card) and card.geometry == geometry {
+      result.0 == card.homes(root) and were_read_from(result.1, root, card)
+    }
+  }
+
   var homes = List<u8>(), drafts = Map<Size, Draft>()
   for index, home in root.map_homes {
     invariant every Chip.read(page, _) returned _ {
-      page < root_pages or any map_home in root.map_homes { map_home == page }
+      any map_home in root.map_homes { map_home == page }
     }
 
     invariant homes.size == index * geometry.page_size
-    invariant every page, draft in drafts {
-      root.data_pages <= page < root.data_pages + index
-        and draft.stored.size == geometry.page_size
-        and draft.wanted.size == geometry.page_size
-    }
-
-    invariant every page, draft in drafts {
-      every offset in 0..geometry.page_size {
-        draft.wanted[offset] == patched(root.patches, page, offset, draft.stored[offset])
-      }
-    }
-
+    invariant are_map_drafts(drafts, root, index, geometry)
     invariant every card: Image {
-      if chip_holds(card) {
-        every page, draft in drafts {
-          card.pages.get(root.map_homes[page - root.data_pages]) == draft.stored
+      if chip_holds(card) and card.geometry == geometry {
+        were_read_from(drafts, root, card) and every page in 0..min(homes.size, root.data_pages) {
+          homes[page] == card.home(root, page)
         }
-      }
-    }
-
-    invariant every card: Image {
-      if chip_holds(card) {
-        every page in 0..min(homes.size, root.data_pages) { homes[page] == card.home(root, page) }
       }
     }
 
@@ -163,14 +175,10 @@ pub fn open() -> Volume {
     drafts[page] = draft
   }
 
+  prove homes.size >= root.data_pages
   homes.truncate(root.data_pages)
   homes.extend(root.map_homes)
-  prove every card: Image {
-    if chip_holds(card) { card.homes(root) == homes }
-  }
-
-  check_homes(homes, geometry)
-  Volume { geometry, root, homes, drafts }
+  (homes, drafts)
 }
 
 // What the two root pages hold.
@@ -370,6 +378,7 @@ fn Volume.draft(self, page: Size) -> edit Draft {
 
 fn read_draft(page: Size, home: u8, root: Root, geometry: Geometry) -> Draft {
   proved require home < geometry.page_count
+  claim every Chip.read(at, _) returned _ { at == home }
   claim if fails { fails Problem.pulled and Chip.read failed _ }
   claim if succeeds {
     result.stored.size == geometry.page_size and result.wanted.size == geometry.page_size
@@ -395,6 +404,7 @@ fn blank_page(geometry: Geometry) -> List<u8> { List.filled(geometry.page_size, 
 
 fn read_page(page: Size, geometry: Geometry) -> List<u8> {
   proved require page < geometry.page_count
+  claim every Chip.read(at, _) returned _ { at == page }
   claim if succeeds {
     result.size == geometry.page_size
   } else {
