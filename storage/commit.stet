@@ -116,13 +116,7 @@ fn Volume.load_pages(edit self, pages: [Size]) {
 
   claim if fails { fails Problem.pulled and Chip.read failed _ }
 
-  for page in pages {
-    invariant every card: Image {
-      if chip_holds(card) and (old self).has_read_from(card) { @has_read_from(card) }
-    }
-
-    @load_page(page)
-  }
+  for page in pages { @load_page(page) }
 }
 
 // Copies these loaded pages to spares, and then writes the next root.
