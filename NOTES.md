@@ -18,6 +18,8 @@
 - A record has to be exactly its file's record size. Nothing is padded or cut.
 - A fixed file's records start as zeros, a cyclic file starts empty, and a counter starts at 0 and holds up to 4,294,967,295.
 - A cyclic file's records can't be rewritten. A file has at most 32,768 records.
+- Every call on a cyclic file whose stored position is out of range fails with `:damaged`, unless it's refused for its arguments. The other files still work.
+- A receipt says `:spare_pages` for a file if any page that the tap wrote for it was copied, even for a neighbor's sake.
 - A name is any text that isn't empty and has no slash. Names are compared byte for byte.
 - A tap that leaves every byte as it was writes nothing, and succeeds with an allowance of 0.
 - A call on a tap that fails has changed nothing, so the caller may catch its problem and go on.
