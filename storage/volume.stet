@@ -123,6 +123,9 @@ pub fn open() -> Volume {
   }
 
   (homes, drafts) = read_map(root, geometry)
+
+  // So the map's pages, which are all that's been read since the roots, are among the homes.
+  prove every index, home in root.map_homes { homes[root.data_pages + index] == home }
   check_homes(homes, geometry)
   volume = Volume { geometry, root, homes, drafts }
   proof begins_as_shown(volume)
@@ -186,6 +189,7 @@ type Slot = blank | torn | whole(Root)
 type Slots { pages: [Slot; root_pages] }
 
 fn read_slots(geometry: Geometry) -> Slots {
+  claim every Chip.read(page, _) returned _ { page < root_pages }
   claim if fails { fails Problem.pulled and Chip.read failed _ }
   claim if succeeds and result.current() is some(root) {
     root.map_homes.size == map_pages_for(root.data_pages, geometry.page_size)
