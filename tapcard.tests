@@ -174,6 +174,56 @@ test "an inner tap that commits nothing leaves the outer one to succeed" with Ch
   expect inspect(tap => (tap.count("trips/today"), tap.count("trips/total"))) == (0, 1)
 }
 
+// Each record fills a page, so a change to one is copied to the page that the last copy freed.
+fn card_of_pages() -> Card {
+  files = [fixed("a", 1, 32), fixed("b", 1, 32), cyclic("log", 3, 32)]
+    + ["x", "y", "z"].map(name => counter(name))
+
+  var card = Card.new(geometry)
+  _ = with Chip = edit card { format([Folder { name: "f", files }], 4) }
+  card
+}
+
+fn fill_record(path: Str, byte: u8) {
+  _ = update(9, (edit tap) => tap.write(path, 0, List.filled(32, byte)))
+}
+
+test "a read after inner updates doesn't return another file's record" with Chip = card_of_pages() {
+  expect inspect(tap => {
+    fill_record("f/a", 1)
+    fill_record("f/b", 2)
+    tap.record("f/a", 0)
+  }) fails :card_changed
+}
+
+test "inner updates don't make a history seem damaged, or a counter full"
+    with Chip = card_of_pages() {
+  is_append = each(true, false)
+  expect update(9, (edit tap) => {
+    _ = update(9, (edit inner) => {
+      for path in ["f/x", "f/y", "f/z"] { inner.add(path, 0x0101_0101) }
+    })
+
+    fill_record("f/b", 0xff)
+    if is_append { tap.append("f/log", List.filled(32, u8(1))) } else { tap.add("f/x", 1) }
+  }) fails :card_changed
+}
+
+test "a tap doesn't return another card's pages" with Chip = card_of_pages() {
+  fill_record("f/a", 7)
+  expect inspect(tap => with Chip = card_of_pages() { tap.record("f/a", 0) }) fails :card_changed
+}
+
+test "a reader may look at a card and then update it, inside inspect" with Chip = crew_card() {
+  seen = inspect(tap => {
+    count = tap.record_count("vehicle/checks")
+    if count == 0 { log_checks(["tyres"]) }
+    count
+  })
+
+  expect seen == 0 and checks() == ["tyres"]
+}
+
 test "each file gets its own staging" with Chip = crew_card() {
   receipt = update(4, (edit tap) => {
     tap.write("route/name", 0, "Harbour loop, by the market and the mill")
