@@ -1,5 +1,6 @@
 // Runs random taps on random layouts, and compares the card with plain lists and numbers.
 
+import codec
 import random { Rng }
 
 import tapcard { File, Folder, Problem, Tap }
@@ -223,6 +224,80 @@ test "a tap reads its own changes to one file, and no change to any other" (seed
       }
 
       model = after
+    }
+  }
+}
+
+// Makes a few taps, some of which are pulled or refused.
+fn random_taps(edit card: Card, edit rng: Rng, files: [File]) {
+  for _ in 0..rng.below(6) {
+    edits = List.filled_by(1 + rng.below(4), _ => random_edit(edit rng, files))
+    if rng.chance(0.3) { card.pull_after(8 + rng.below(12), random_tear(edit rng)) }
+    _ = with Chip = edit card {
+      tapcard.update(99, (edit tap) => perform(edit tap, edits))
+    } catch problem {
+      expect problem is :pulled | :unconfirmed | :too_few_spare_pages(_)
+    }
+
+    card.present()
+  }
+}
+
+type Call = record_count | record(Int) | records | count | change(Step)
+
+// Returns what a call gives, or the problem that it fails with.
+fn answer(edit tap: Tap, path: Str, call: Call) -> Text {
+  {
+    match call {
+      :record_count => return "{tap.record_count(path)}"
+      :record(index) => return codec.hex(tap.record(path, index))
+      :records => return "{tap.records(path).map(record => codec.hex(record))}"
+      :count => return "{tap.count(path)}"
+      :change(:write(index, record)) => tap.write(path, index, record)
+      :change(:append(record)) => tap.append(path, record)
+      :change(:add(amount)) => tap.add(path, amount)
+    }
+
+    "done"
+  } catch problem {
+    "{problem}"
+  }
+}
+
+data Answered { text: Text }
+
+// Begins a tap on one card, and makes the call once that has become the other.
+fn answer_across(earlier: Card, later: Card, path: Str, call: Call) -> Text {
+  _ = with Chip = copy earlier {
+    tapcard.update(0, (edit tap) => {
+      fail Answered { text: with Chip = copy later { answer(edit tap, path, call) } }
+    })
+  } catch Answered(answered) {
+    return answered.text
+  }
+
+  panic("the closure fails")
+}
+
+test "whatever happens to the card during a tap, a call is right or says so" (seed: u64) {
+  set_time_limit(120s)
+  var rng = random.new(seed)
+  files = List.filled_by(1 + rng.below(6), index => random_file(edit rng, "{index}"))
+  var card = random_card(edit rng, files)
+  for _ in 0..10 {
+    earlier = copy card
+    random_taps(edit card, edit rng, files)
+    each = random_edit(edit rng, files)
+    path = "crew/{each.file}"
+    for call in [Call.record_count, :record(rng.below(3)), :records, :count, :change(each.step)] {
+      given = answer_across(earlier, card, path, call)
+      if given == "{Problem.card_changed}" {
+        roots = 2 * card.geometry.page_size
+        expect card.memory[..roots] != earlier.memory[..roots]
+      } else if given != "done" {
+        // An edit that's taken is left for the commit to refuse.
+        expect given == answer_across(card, card, path, call)
+      }
     }
   }
 }
