@@ -26,6 +26,7 @@
 - The first tap that needs spare pages after a torn commit record takes one more write, to clear that record.
 - A commit record that was torn just short of whole can be completed by a later torn write. The card then shows all of that earlier, unconfirmed tap.
 - If one update is committed inside another, the outer one is refused with `:card_changed`, even if it changes nothing. The first open question has the one exception.
+- Once another update has been committed, an open tap's `record`, `records`, `record_count` and `count` fail with `:card_changed`, with that same exception. An `inspect` that reads nothing more still succeeds.
 - Formatting has no allowance, and refuses a card that's already formatted. If it's interrupted, the card is blank or complete.
 - Erasing, and dropping a history's oldest record, don't scrub the old bytes from the card's pages.
 - Writes aren't spread for wear. Each commit page is written on every other tap that changes something.

@@ -57,6 +57,9 @@ pub fn format(folders: [Folder], spare_pages: Size) -> Space fails Problem uses 
 pub fn erase() fails Problem uses Chip { volumes.erase() }
 
 // The card's files, during one tap. A call that fails leaves the tap as it was.
+//
+// A call checks that the card hasn't changed before it reports anything that it read there, even as
+// a refusal. An edit that succeeds reports nothing, and leaves that check to the commit.
 pub unique type Tap {
   volume: Volume,
   pub readonly folders: List<Folder>,
@@ -201,6 +204,7 @@ fn Tap.slots(self, path: Str) -> (Area, Ring) {
     }
   }
 
+  @volume.check_is_current()
   match @place(path) {
     :fixed(area) => (area, ring.full(area.records.count))
     :cyclic(area, at) => (area, @read_ring(area, at))
@@ -222,7 +226,11 @@ fn Tap.read_ring(self, area: Area, at: Size) -> Ring {
   }
 
   position = @volume.read(at, layout.position_size).load_le16(0)
-  if position >= 2 * area.records.count { fail Problem.damaged }
+  if position >= 2 * area.records.count {
+    @volume.check_is_current()
+    fail Problem.damaged
+  }
+
   Ring { capacity: area.records.count, position }
 }
 
@@ -347,6 +355,7 @@ pub fn Tap.count(self, path: Str) -> Int fails Problem uses Chip {
     }
   }
 
+  @volume.check_is_current()
   :counter(at) = @place(path) else fail Problem.wrong_kind(path)
   @volume.read(at, layout.counter_size).load_le32(0)
 }
@@ -361,7 +370,11 @@ pub fn Tap.add(edit self, path: Str, amount: Int) fails Problem uses Chip {
   :counter(at) = @place(path) else fail Problem.wrong_kind(path)
   @volume.load(at, layout.counter_size)
   count = @volume.read(at, layout.counter_size).load_le32(0)
-  total = count_after(count, amount) else fail Problem.count_out_of_range(path)
+  total = count_after(count, amount) else {
+    @volume.check_is_current()
+    fail Problem.count_out_of_range(path)
+  }
+
   @put(path, at, total.le_bytes())
   prove every card: Image {
     if (old self).is_on(card) {

@@ -59,8 +59,7 @@ pub fn Volume.commit(take self, allowance: Size) -> Outcome {
 
   // If another tap has been committed since this one began, its pages would pass for spare ones.
   // This comes first, since a tap that seems to change nothing may have compared with stale bytes.
-  slots = read_slots(@geometry)
-  if slots.current() != @root { fail Problem.card_changed }
+  slots = @reread_slots()
 
   patches = @differences()
   if patches == @root.patches {

@@ -240,6 +240,24 @@ fn check_homes(homes: [u8], geometry: Geometry) {
 
 pub fn Volume.size(self) -> Size { Int(@root.data_pages) * @geometry.page_size }
 
+// Fails if the card has another root by now. The volume's homes may then have been reused, so
+// nothing that's read from them can be trusted.
+pub fn Volume.check_is_current(self) {
+  claim every card: Image {
+    if chip_holds(card) and card.geometry == @geometry {
+      if succeeds { card.root() == @root } else { Chip.read failed _ or card.root() != @root }
+    }
+  }
+
+  _ = @reread_slots()
+}
+
+fn Volume.reread_slots(self) -> Slots {
+  slots = read_slots(@geometry)
+  if slots.current() != @root { fail Problem.card_changed }
+  slots
+}
+
 // Returns the bytes as they'll be if this tap is committed.
 pub fn Volume.read(self, start: Size, size: Size) -> List<u8> {
   require start + size <= @size()
