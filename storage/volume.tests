@@ -222,6 +222,16 @@ test "a copied page's new home rides in the root, until the root is full" with C
   expect open().root.patches == []
 }
 
+// The root has room for two patches, and the first two taps fill it with their pages' new homes.
+test "a page that goes back to its old home makes room in the root" with Chip = formatted() {
+  earlier = [fill(0, 16, 200), fill(16, 16, 200)]
+  for change in earlier { _ = apply([change]) }
+
+  changes = [fill(16, 16, 201), fill(300, 1, 202)]
+  expect apply(changes, 2) == Outcome { writes: 2, copied: [1] }
+  expect open().read(0, 320) == changed(changed(first_contents(), earlier), changes)
+}
+
 test "a patch outside the volume is damage" {
   patch = each(Patch { page: 22, offset: 0, value: 0 }, Patch { page: 0, offset: 16, value: 0 })
   root = Root { generation: 1, data_pages: 20, map_homes: [22, 23], patches: [patch] }
