@@ -72,9 +72,15 @@ fn Trial.root(self) -> Root {
   root.decode(page_of(@card, Int(@generation) % 2), @card.geometry) else panic("it's whole")
 }
 
-// What's on the card, read without the volume's help. `stale` has how many of each data page's
-// bytes differ from its home's, and `moved` has the data pages whose homes are only in a patch.
-type Survey { page_size: Size, data_pages: Size, stale: Map<Size, Int>, moved: List<Size> }
+// What's on the card, read without the volume's help.
+type Survey {
+  page_size: Size,
+  data_pages: Size,
+  stale: Map<Size, Int>,  // How many of each data page's bytes differ from its home's.
+  moved: List<Size>,      // The data pages whose homes are only in a patch.
+  stored_map: List<u8>,
+  spares: List<u8>,
+}
 
 fn Trial.survey(self, wanted: [u8]) -> Survey {
   size = @card.geometry.page_size
@@ -96,28 +102,39 @@ fn Trial.survey(self, wanted: [u8]) -> Survey {
     }
   }
 
-  Survey { page_size: size, data_pages, stale, moved }
+  spares = List.filled_by(@card.geometry.page_count, page => u8(page)).filter(page => {
+    page >= 2 and not homes[..data_pages].has(page) and not current.map_homes.has(page)
+  })
+
+  Survey { page_size: size, data_pages, stale, moved, stored_map, spares }
 }
 
 fn Survey.map_page(self, page: Size) -> Size { @data_pages + page / @page_size }
 
-// Returns the patches that the commit record needs if just these pages are copied.
-fn Survey.patches_left(self, copied: [Size]) -> Int {
-  var patches = @moved.count(page => not copied.has(@map_page(page)))
+// Says whether the commit record can hold what's left if just these pages are copied.
+fn Survey.fits(self, room: Size, copied: [Size]) -> Bool {
+  var patches = @moved.count(page => not copied.has(page) and not copied.has(@map_page(page)))
   for page, bytes in @stale {
-    if not copied.has(page) {
-      patches += bytes
-    } else if not copied.has(@map_page(page)) and not @moved.has(page) {
-      patches += 1
-    }
+    if not copied.has(page) { patches += bytes }
   }
 
-  patches
+  unmapped = copied.filter(page => page < @data_pages and not copied.has(@map_page(page)))
+  @can_place(room - patches, unmapped, @spares)
+}
+
+// Tries every spare for each page. One that ends up where the map doesn't say takes a patch.
+fn Survey.can_place(self, room: Int, pages: [Size], spares: [u8]) -> Bool {
+  if room < 0 { return false }
+  page = pages.first() else return true
+  spares.any(home => {
+    others = spares.filter(spare => spare != home)
+    @can_place(room - Int(home != @stored_map[page]), pages[1..], others)
+  })
 }
 
 // Tries every way to copy `count` more of the candidates.
 fn Survey.can_fit(self, room: Size, copied: List<Size>, candidates: [Size], count: Size) -> Bool {
-  if count == 0 { return @patches_left(copied) <= room }
+  if count == 0 { return @fits(room, copied) }
   for index, page in candidates {
     if @can_fit(room, copied + [page], candidates[index + 1..], count - 1) { return true }
   }
