@@ -70,8 +70,10 @@ pub fn Volume.commit(take self, allowance: Size) -> Outcome {
   // A torn root may be only a bit short of whole, and another torn write could finish it. So it's
   // cleared before the spares that it names are reused.
   is_torn = slots.pages[@root.next_page()] is :torn
-  spares = spare_pages(@homes, @geometry)
-  copied = @choose_copies(patches, is_torn, allowance, spares.size)
+  var spares = spare_pages(@homes, @geometry)
+  groups = @groups(patches, spares)
+  copied = @choose_copies(groups, is_torn, allowance, spares.size)
+  staging.assign_spares(groups, copied, edit spares)
   @load_pages(copied)
   @replace_pages(copied, spares, is_torn and not copied.is_empty())
   Outcome { writes: writes_for(copied.size, is_torn), copied }
@@ -80,7 +82,7 @@ pub fn Volume.commit(take self, allowance: Size) -> Outcome {
 // Returns the pages to copy, or refuses an update that doesn't fit.
 fn Volume.choose_copies(
   self,
-  patches: [Patch],
+  groups: [Group],
   is_torn: Bool,
   allowance: Size,
   spares: Size,
@@ -90,7 +92,6 @@ fn Volume.choose_copies(
     fails Problem.over_allowance(_) or fails Problem.too_few_spare_pages(_)
   }
 
-  groups = @groups(patches)
   room = patch_room(@root.map_homes.size, @geometry.page_size) else panic("the root was decoded")
   needed = staging.cheapest(groups, room)
   fewest_writes = writes_for(needed.size, is_torn)
@@ -282,7 +283,7 @@ fn Volume.keep_patches(self, page: u8, edit patches: List<Patch>) {
   }
 }
 
-fn Volume.groups(self, patches: [Patch]) -> List<Group> {
+fn Volume.groups(self, patches: [Patch], spares: [u8]) -> List<Group> {
   data_pages = Int(@root.data_pages)
   var groups = List.filled_by(@root.map_homes.size, index => {
     Group { map_page: data_pages + index, map_patches: 0, pages: [] }
@@ -295,9 +296,13 @@ fn Volume.groups(self, patches: [Patch]) -> List<Group> {
     } else {
       edit group = groups[number / @geometry.page_size]
       stored_home = @draft(group.map_page).stored[number % @geometry.page_size]
-      is_map_byte_patched = stored_home != @homes[number]
-      is_idle = not @drafts.has(number)
-      group.pages.push(DataPage { number, patches: run.size, is_map_byte_patched, is_idle })
+      group.pages.push(DataPage {
+        number,
+        patches: run.size,
+        is_map_byte_patched: stored_home != @homes[number],
+        old_home: if spares.has(stored_home) { stored_home } else { none },
+        is_idle: not @drafts.has(number),
+      })
     }
   }
 

@@ -2,10 +2,16 @@
 //
 // A page's new bytes can ride in the root as patches, which takes no write of its own, but the root
 // only has room for a few. Or the page can be copied to a spare, which takes a write and changes
-// its byte in the map. That byte is then a patch too, unless its map page is copied as well.
+// its byte in the map. That byte is then a patch too, unless its map page is copied as well, or it
+// goes back to the home that its map page still names.
 
-// A page is idle if earlier taps left its patches, and this one hasn't written to it.
-pub data DataPage { number: Size, patches: Size, is_map_byte_patched: Bool, is_idle: Bool = false }
+pub data DataPage {
+  number: Size,
+  patches: Size,
+  is_map_byte_patched: Bool,
+  old_home: u8? = none,   // The home that its map page names beneath that patch, if it's spare.
+  is_idle: Bool = false,  // Earlier taps left its patches, and this one hasn't written to it.
+}
 
 // A map page, and those of its data pages that differ from their homes.
 pub data Group { map_page: Size, map_patches: Size, pages: List<DataPage> }
@@ -13,19 +19,76 @@ pub data Group { map_page: Size, map_patches: Size, pages: List<DataPage> }
 // The pages to copy, and the number of patches that are then left for the root.
 type Choice { copied: List<Size>, patches: Int }
 
+// How many patches fewer there are if this data page is copied.
+type Saving { page: Size, patches: Int }
+
 // Returns the fewest pages to copy that leave no more than `room` patches. Of equally few, it picks
 // those that leave the fewest patches.
 pub fn cheapest(groups: [Group], room: Size) -> List<Size> {
   if groups.sum(group => group.patches()) <= room { return [] }
 
-  // Item n is the best way to copy exactly n pages of the groups so far.
-  var best: List<Choice> = [Choice { copied: [], patches: 0 }]
-  for group in groups {
-    if group.patches() > 0 { best = combined(best, group.choices()) }
+  // A card has at most nine map pages, so every set of them can be tried.
+  changed = groups.filter(group => group.patches() > 0)
+  all = (1 << changed.size) - 1
+  var best = cheapest_with(changed, all, room) else panic("copying all leaves none")
+  for map_set in reverse 0..all {
+    if u64(map_set).count_ones() > best.copied.size { continue }
+    choice = cheapest_with(changed, map_set, room) else continue
+    if (choice.copied.size, choice.patches) < (best.copied.size, best.patches) { best = choice }
   }
 
-  choice = best.first_where(each => each.patches <= room) else panic("copying all leaves none")
-  choice.copied
+  best.copied.sorted()
+}
+
+// Returns the cheapest choice that copies just the map pages whose groups have a bit in `map_set`,
+// if any fits. With those settled, the data pages that save the most patches are the best to copy.
+fn cheapest_with(groups: [Group], map_set: Int, room: Size) -> Choice? {
+  var choice = Choice { copied: [], patches: groups.sum(group => group.patches()) }
+  var savings = List<Saving>(), unmapped = List<DataPage>()
+  for index, group in groups {
+    if (map_set >> index) & 1 == 1 {
+      choice.copied.push(group.map_page)
+      choice.patches -= group.map_patches
+      for page in group.pages {
+        savings.push(Saving { page: page.number, patches: page.patches })
+      }
+    } else {
+      unmapped.extend(group.pages)
+    }
+  }
+
+  // Pages can share an old home. It's counted for the one that would be copied first.
+  unmapped.sort_by(page => -page.patches)
+  var is_taken = [false; 256]
+  for page in unmapped {
+    goes_back = page.old_home is some(home) and not replace(edit is_taken[home], true)
+    savings.push(Saving { page: page.number, patches: page.saving() + Int(goes_back) })
+  }
+
+  savings.sort_by(saving => -saving.patches)
+  for saving in savings {
+    if choice.patches <= room { break }
+    choice.copied.push(saving.page)
+    choice.patches -= saving.patches
+  }
+
+  if choice.patches <= room { choice } else { none }
+}
+
+// Orders the spares so that each copied page's new home is at that page's index. An old home goes
+// to a page that saves a patch by it. If there are several, the last gets it, and saves just as
+// much.
+pub fn assign_spares(groups: [Group], copied: [Size], edit spares: [u8]) {
+  claim is_permutation(spares, old spares)
+
+  for group in groups {
+    if copied.has(group.map_page) { continue }
+    for page in group.pages {
+      if page.old_home is some(home) and copied.find(page.number) is some(index) {
+        spares.swap(index, spares.find(home) else panic("an old home is spare"))
+      }
+    }
+  }
 }
 
 // If every tap took only the cheapest way, idle patches would stay for good and crowd out the busy
@@ -53,10 +116,10 @@ data IdlePage { number: Size, patches: Size }
 fn idle_pages(groups: [Group], copied: [Size]) -> List<IdlePage> {
   var idle = List<IdlePage>()
   for group in groups {
-    var map_patches = group.map_patches
+    var map_patches: Int = group.map_patches
     for page in group.pages {
       if copied.has(page.number) {
-        map_patches += Int(not page.is_map_byte_patched)
+        map_patches += Int(not page.is_map_byte_patched) - Int(page.old_home is not none)
       } else if page.is_idle {
         idle.push(IdlePage { number: page.number, patches: page.patches })
       }
@@ -74,49 +137,7 @@ fn idle_pages(groups: [Group], copied: [Size]) -> List<IdlePage> {
 
 fn Group.patches(self) -> Int { @map_patches + @pages.sum(page => page.patches) }
 
-// The patches that copying this page saves, if its map page isn't copied.
+// The patches that copying this page to any spare saves, if its map page isn't copied.
 fn DataPage.saving(self) -> Int {
   if @is_map_byte_patched { @patches } else { @patches - 1 }
-}
-
-// Returns the best way to copy each number of this group's pages. Once it's settled whether the map
-// page is one of them, no page's saving depends on another's, so the largest savings are best.
-fn Group.choices(self) -> List<Choice> {
-  by_saving = @pages.sorted_by(page => -page.saving())
-  by_patches = @pages.sorted_by(page => -page.patches)
-  var without_map = @patches(), with_map = @patches() - @map_patches
-  var choices: List<Choice> = [Choice { copied: [], patches: without_map }]
-  for count in 0..@pages.size {
-    without_map -= by_saving[count].saving()
-    choices.push(
-      if without_map < with_map {
-        Choice { copied: numbers(by_saving[..count + 1]), patches: without_map }
-      } else {
-        Choice { copied: numbers(by_patches[..count]) + [@map_page], patches: with_map }
-      }
-    )
-
-    with_map -= by_patches[count].patches
-  }
-
-  choices.push(Choice { copied: numbers(@pages) + [@map_page], patches: 0 })
-  choices
-}
-
-fn numbers(pages: [DataPage]) -> List<Size> { pages.map(page => page.number) }
-
-// Returns the best way to copy each number of pages from two separate sets.
-fn combined(left: [Choice], right: [Choice]) -> List<Choice> {
-  List.filled_by(left.size + right.size - 1, count => {
-    var split = max(0, count - (right.size - 1))
-    for other in split + 1..=min(count, left.size - 1) {
-      patches = left[other].patches + right[count - other].patches
-      if patches < left[split].patches + right[count - split].patches { split = other }
-    }
-
-    Choice {
-      copied: left[split].copied + right[count - split].copied,
-      patches: left[split].patches + right[count - split].patches,
-    }
-  })
 }

@@ -27,7 +27,7 @@ test "with no room at all, each page is copied along with its map page" {
 
 // This counts the patches one page at a time, from the description at the top of staging.stet.
 fn patches_left(groups: [Group], copied: [Size]) -> Int {
-  var patches = 0
+  var patches = 0, regained_homes = Set<u8>()
   for group in groups {
     is_map_copied = copied.has(group.map_page)
     if not is_map_copied { patches += group.map_patches }
@@ -36,6 +36,8 @@ fn patches_left(groups: [Group], copied: [Size]) -> Int {
         patches += each.patches
       } else if not is_map_copied and not each.is_map_byte_patched {
         patches += 1
+      } else if not is_map_copied and each.old_home is some(home) {
+        if regained_homes.add(home) { patches -= 1 }
       }
     }
   }
@@ -51,7 +53,9 @@ fn random_groups(edit rng: random.Rng) -> List<Group> {
     edit group = groups[rng.below(3)]
     is_map_byte_patched = rng.chance(0.4)
     if is_map_byte_patched { group.map_patches += 1 }
-    group.pages.push(page(number, 1 + rng.below(5), is_map_byte_patched))
+    var added = page(number, 1 + rng.below(5), is_map_byte_patched)
+    if is_map_byte_patched and rng.chance(0.6) { added.old_home = u8(rng.below(3)) }
+    group.pages.push(added)
   }
 
   groups
@@ -69,6 +73,27 @@ test "no other set of pages is cheaper" (seed: u64) {
     copied = cheapest(groups, room)
     expect Set.of(copied).size == copied.size
     expect (copied.size, patches_left(groups, copied)) == costs.filter(cost => cost.1 <= room).min()
+  }
+}
+
+test "the spares are given out as the choice counted on" (seed: u64) {
+  var rng = random.new(seed)
+  groups = random_groups(edit rng)
+  for room in 0..20 {
+    copied = cheapest(groups, room)
+    var spares = List.filled_by(9, home => u8(8 - home)), patches = 0
+    assign_spares(groups, copied, edit spares)
+    for group in groups {
+      patches += group.pages.filter(each => not copied.has(each.number)).sum(each => each.patches)
+      if copied.has(group.map_page) { continue }
+      patches += group.map_patches
+      for each in group.pages {
+        index = copied.find(each.number) else continue
+        patches += Int(each.old_home != spares[index]) - Int(each.is_map_byte_patched)
+      }
+    }
+
+    expect patches == patches_left(groups, copied)
   }
 }
 
