@@ -34,6 +34,19 @@ spec fn file_after(card: Image, calls: [Call], path: Str) -> Contents? {
   }
 }
 
+// The reader's side of `all_or_none`: `inspect` finds just what `file_on` says, and writes nothing.
+pub fn inspect_records(path: Str) -> List<List<u8>> {
+  claim Chip.write never called
+  claim every card: Image {
+    spec records = file_on(card, path)?.records()
+    if chip_holds(card) {
+      if succeeds { records == result } else { records is none or Chip.read failed _ }
+    }
+  }
+
+  tapcard.inspect(tap => tap.records(path))
+}
+
 // One tap of any calls, on any card, which may be pulled during any read or write.
 pub fn all_or_none(allowance: Size, calls: [Call]) {
   claim every visit: Visit {
