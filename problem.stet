@@ -16,7 +16,7 @@ pub type Problem =
   | count_out_of_range(Text)
   | over_allowance(Shortage)
   | too_few_spare_pages(Shortage)
-  | card_changed  // Another tap was committed while this one was open.
+  | card_changed  // Another tap was committed while this one was open, or it's another card.
 
 pub data Shortage { needed: Int, available: Int }
 

@@ -113,6 +113,12 @@ test "idle patches are held to half of the room, as far as the limit allows" {
   expect tidied(groups, 7, [], 1) == [1]
 }
 
+test "a map page isn't tidied once its last patch has gone" {
+  going_back = DataPage { ..idle(0, 1), is_map_byte_patched: true, old_home: 5 }
+  groups = one_group(2, [going_back, DataPage { ..going_back, number: 1, old_home: 6 }])
+  expect tidied(groups, 2, [0, 1], 9) == [0, 1]
+}
+
 test "tidying leaves the patches within their room" (seed: u64) {
   var rng = random.new(seed)
   var groups = random_groups(edit rng)

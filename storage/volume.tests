@@ -260,6 +260,27 @@ test "a nearly whole root can't come back once its spare pages have been reused"
   expect shown(card) == changed(first_contents(), [fill(32, 16, 202)])
 }
 
+test "a nearly whole root can't come back over a format that was pulled" {
+  var first = formatted()
+  page = each(0, 1)
+  if page == 1 {
+    _ = with Chip = edit first { apply([fill(0, 1, 201)]) }
+  }
+
+  whole_root = copy first.memory[page * 16..(page + 1) * 16]
+  var torn_root = copy whole_root
+  torn_root[15] ^= 1
+
+  var card = with_page(with_page(first, page, torn_root), 1 - page, blank_page(small))
+  card.pull_after(each(0..12), :old_bytes)
+  with Chip = edit card { expect format(List.filled(320, u8(9))) fails :pulled }
+
+  card.present()
+  if card.memory[page * 16..(page + 1) * 16] == torn_root {
+    expect shown(with_page(card, page, whole_root)) == shown(first)
+  }
+}
+
 test "clearing a torn root counts against the allowance, and only a copy needs it" {
   with Chip = with_page(formatted(), 1, List.filled(16, u8(7))) {
     expect apply([fill(0, 16, 200)], 2) fails :over_allowance(Shortage { needed: 3, available: 2 })
