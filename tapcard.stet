@@ -40,13 +40,15 @@ pub fn counter(name: Str) -> File { File { name, kind: :counter } }
 // How a card's space is shared out. What's neither files nor spare is the file system's own.
 pub data Space { file_bytes: Size, overhead_bytes: Size, spare_pages: Size }
 
-// Lays out a blank card, and keeps at least `spare_pages` for staging. Pages that the files don't
-// need are spare too. This writes every page in use, so it's a job for a desk and not for a tap.
+// Lays out a blank card. For staging, it keeps enough spare pages for any one write, append or add,
+// or `spare_pages` if that's more. Pages that the files don't need are spare too. This writes every
+// page in use, so it's a job for a desk and not for a tap.
 pub fn format(folders: [Folder], spare_pages: Size) -> Space fails Problem uses Chip {
   geometry = Chip.describe()
   directory_bytes = directory.encode(folders)
   files = layout.arrange(folders, directory_bytes.size, geometry.page_size)
-  spares = volumes.count_spares(geometry, files.pages, spare_pages)
+  min_spares = max(spare_pages, files.least_spares(geometry.page_size))
+  spares = volumes.count_spares(geometry, files.pages, min_spares)
   volumes.format(files.first_contents(directory_bytes, geometry.page_size))
 
   overhead_bytes = (geometry.page_count - spares) * geometry.page_size - files.file_bytes

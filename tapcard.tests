@@ -1,5 +1,6 @@
 import ./chip { Geometry }
 import ./simulated { Card }
+import ./tests/earlier { earlier_card }
 
 const geometry = Geometry { page_size: 32, page_count: 32 }
 
@@ -302,7 +303,7 @@ test "an erased card starts afresh with another layout" with Chip = crew_card() 
 test "the largest card holds the longest history" {
   with Chip = Card.new(Geometry { page_size: 256, page_count: 256 }) {
     _ = format(
-      [Folder { name: "a", files: [cyclic("log", 32_768, 1), fixed("rest", 1, 30_000)] }],
+      [Folder { name: "a", files: [cyclic("log", 32_768, 1), fixed("rest", 120, 250)] }],
       7,
     )
     for batch in 0..66 {
@@ -316,9 +317,9 @@ test "the largest card holds the longest history" {
   }
 }
 
-test "the smallest card holds a counter"
-    with Chip = Card.new(Geometry { page_size: 16, page_count: 4 }) {
-  expect format([Folder { name: "a", files: [counter("b")] }], 0).spare_pages == 0
+test "the smallest card holds a counter, if it was formatted with no spare pages"
+    with Chip = earlier_card([Folder { name: "a", files: [counter("b")] }], 16, 0) {
+  expect Chip.geometry.page_count == 4
   _ = update(1, (edit tap) => tap.add("a/b", 65_535))
   expect update(9, (edit tap) => tap.add("a/b", 65_536)) fails :too_few_spare_pages(_)
   expect inspect(tap => tap.count("a/b")) == 65_535

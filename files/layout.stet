@@ -183,6 +183,45 @@ fn records_of(kind: Kind) -> Records? {
   }
 }
 
+// Returns how many spare pages are enough for any one write, append or add, whatever earlier taps
+// have left. A commit can always copy the pages that the call changes and the map's pages that list
+// them, since that adds no patch to the root.
+pub fn Layout.least_spares(self, page_size: PageSize) -> Size {
+  var least: Size = 0
+  for _, place in @places {
+    least = max(least, match place {
+      :fixed(area) => area.most_copies(none, page_size)
+      :cyclic(area, at) => area.most_copies(at, page_size)
+      :counter(_) => 2  // It's aligned, so it's in one page, which one page of the map lists.
+    })
+  }
+
+  least
+}
+
+// Returns the most data and map pages that a change to one record and to any position can reach.
+fn Area.most_copies(self, position_at: Size?, page_size: PageSize) -> Size {
+  // The map has a byte for each data page.
+  bytes_per_map_page = page_size * page_size
+  var most: Size = 0
+  for slot in 0..@records.count {
+    data_pages = @blocks_reached(slot, position_at, page_size)
+    map_pages = @blocks_reached(slot, position_at, bytes_per_map_page)
+    most = max(most, data_pages + map_pages)
+  }
+
+  most
+}
+
+// Returns how many of the volume's blocks of this size hold some of a record or of its position. A
+// position is aligned, so it's in one block, and it comes before the records.
+fn Area.blocks_reached(self, slot: Size, position_at: Size?, block_size: Size) -> Size {
+  start = @record_start(slot)
+  first = start / block_size
+  end = (start + @records.size).ceil_div(block_size)
+  end - first + Int(position_at is some(at) and at / block_size != first)
+}
+
 // Returns a new volume's bytes, in which every file is zeros. The layout has to fit on a card.
 pub fn Layout.first_contents(self, directory_bytes: [u8], page_size: PageSize) -> List<u8> {
   var bytes = List<u8>()

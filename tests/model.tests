@@ -5,8 +5,9 @@ import random { Rng }
 
 import tapcard { File, Folder, Problem, Tap }
 
-import ../chip { Chip, Geometry }
+import ../chip { Chip }
 import ../simulated { Card, Tear }
+import ./earlier { earlier_card }
 
 type Contents = records(List<List<u8>>) | count(Int)
 type Step = write(Int, List<u8>) | append(List<u8>) | add(Int)
@@ -121,22 +122,19 @@ fn random_tear(edit rng: Rng) -> Tear {
   }
 }
 
-// Returns the smallest card that holds the files and a few spare pages.
+// Returns the smallest card that holds the files and a few spare pages. If those are too few for
+// `format`, it's a card from before they were refused.
 fn random_card(edit rng: Rng, files: List<File>) -> Card {
   page_size = 16 << [0, 0, 1, 1, 2, 2, 3, 4][rng.below(8)]
   folders: List<Folder> = [Folder { name: "crew", files }]
   spare_pages = 2 + rng.below(8)
-  var page_count = 4
-  loop {
-    var card = Card.new(Geometry { page_size, page_count })
-    _ = with Chip = edit card { tapcard.format(folders, spare_pages) } catch problem {
-      :card_too_small(pages) = problem else fail problem
-      page_count = pages.needed
-      continue
-    }
-
-    return card
+  earlier = earlier_card(folders, page_size, spare_pages)
+  var card = Card.new(earlier.geometry)
+  _ = with Chip = edit card { tapcard.format(folders, spare_pages) } catch :card_too_small(_) {
+    return earlier
   }
+
+  card
 }
 
 // Runs one tap, checks what the card then shows, and returns its problem if it had one.
