@@ -105,6 +105,16 @@ test "one record can take up to about half of the largest card" with Chip = blan
   expect pages_needed(blank(256, 256), crew([fixed("all", 1, 32_512)]), 8) == 259
 }
 
+// Random layouts seldom reach this. The counters put the position at byte 256, and their short
+// names leave the record before byte 512.
+test "a page that a position shares with its record is counted once, even if it isn't the first" {
+  counters = List.filled_by(63, index => counter("{Char(u8('0' + index))}"))
+  folders = crew(counters + [cyclic("log", 1, 16)])
+  (page_size, least) = each((16, 3), (256, 2))
+  expect pages_needed(blank(4, page_size), folders, 0)
+    == earlier_card(folders, page_size, least).geometry.page_count
+}
+
 test "an earlier card with one spare page still takes a check and counts a trip" {
   with Chip = earlier_card(checks_and_trips(100, 32), 32, 1) {
     // This is the checksum of the card that the earlier `format` itself made.
