@@ -44,6 +44,11 @@ pub data Space { file_bytes: Size, overhead_bytes: Size, spare_pages: Size }
 // or `spare_pages` if that's more. Pages that the files don't need are spare too. This writes every
 // page in use, so it's a job for a desk and not for a tap.
 pub fn format(folders: [Folder], spare_pages: Size) -> Space fails Problem uses Chip {
+  // Only a pull can stop it once it has begun to write, so a refusal leaves the card as it was.
+  claim if fails and not (fails Problem.pulled or fails Problem.unconfirmed) {
+    Chip.write never called
+  }
+
   geometry = Chip.describe()
   directory_bytes = directory.encode(folders)
   files = layout.arrange(folders, directory_bytes.size, geometry.page_size)
