@@ -12,6 +12,9 @@ None.
 6. Most of the card is left for the crew's own data.
 7. On a card that `format` accepts, a tap of one write, append or add is never refused for spare pages, however long the card has been in use and however often it was pulled.
 8. A layout that's refused leaves the card as it was.
+9. A load's files all show their old contents until it finishes, and then all show exactly the new, however often the card is pulled.
+10. A load never loses or undoes what another tap did to the other files.
+11. A load's tap gets further, finishes, or is refused before anything is written. Once a load has begun, neither finishing nor cancelling it is refused for spare pages, and rule 7 still holds for the other files.
 
 ## Other rules
 - The folders are laid out once, when the card is formatted, and they don't nest.
@@ -36,3 +39,10 @@ None.
 - A layout that doesn't fit with its spare pages fails with `:card_too_small`, even if the card is already formatted or its pages are too small.
 - Erasing, and dropping a history's oldest record, don't scrub the old bytes from the card's pages.
 - Writes aren't spread for wear. Each commit page is written on every other tap that changes something.
+- A load's files may come in any order, and it's still the same load.
+- A load with bad files or records is refused for those, even if another load is under way.
+- A first tap that can't finish the load is refused if the card can't keep track of one, then for spare pages, and only then for its allowance.
+- A load only begins if its first tap can also put one of its pages on the card.
+- The spares that a reader asks a load to leave count only on the tap that begins it. They don't stop a load that finishes in one tap.
+- A write to a file that's being loaded is refused even if it would change nothing.
+- If the card's own record of a load is damaged, updates, loads and asking about the load fail with `:damaged`. Reading the files and cancelling still work.
