@@ -92,7 +92,7 @@ fn Volume.choose_copies(
     fails Problem.over_allowance(_) or fails Problem.too_few_spare_pages(_)
   }
 
-  room = patch_room(@root.map_homes.size, @geometry.page_size) else panic("the root was decoded")
+  room = @root.room(@geometry.page_size) else panic("the root was decoded")
   needed = staging.cheapest(groups, room)
   fewest_writes = writes_for(needed.size, is_torn)
   if fewest_writes > allowance {

@@ -7,6 +7,7 @@
 //   1 byte    how many patches follow
 //   1 each    the card page that holds each page of the map
 //   3 each    the patches: a page, an offset in it, and the byte that belongs there
+//   2 bytes   only during a load: the card page where its plan begins, and how many pages are left
 //   zeros     up to the checksum
 //   4 bytes   a CRC-32 of the format's name, the card's geometry and the bytes above
 
@@ -18,23 +19,37 @@ pub const root_pages = 2
 
 const header_size = 3
 const patch_size = 3
+const mark_size = 2
 const checksum_size = 4
 const format_name = "tapcard 1"
 
 // One byte that's newer than the page that it belongs to.
 pub data Patch { page: u8, offset: u8, value: u8 }
 
-pub data Root { generation: u8, data_pages: u8, map_homes: List<u8>, patches: List<Patch> }
+// Says that a load is under way. Without one, zeros or the checksum come after the patches.
+pub data LoadMark { plan_home: u8, pages_left: u8 } where plan_home > 0
+
+pub data Root {
+  generation: u8,
+  data_pages: u8,
+  map_homes: List<u8>,
+  patches: List<Patch>,
+  mark: LoadMark? = none,
+}
 
 // The map has a byte for each data page.
 pub fn map_pages_for(data_pages: Size, page_size: PageSize) -> Size {
   data_pages.ceil_div(page_size)
 }
 
-// Returns how many patches fit in a root, or none if even the map's homes don't.
-pub fn patch_room(map_pages: Size, page_size: PageSize) -> Size? {
-  free = try Size.of(page_size - header_size - map_pages - checksum_size)
-  free / patch_size
+// Returns how many patches fit in a root, or none if even the map's homes and any mark don't.
+pub fn patch_room(map_pages: Size, page_size: PageSize, has_mark: Bool = false) -> Size? {
+  free = page_size - header_size - map_pages - checksum_size - mark_size * Int(has_mark)
+  (try Size.of(free)) / patch_size
+}
+
+pub fn Root.room(self, page_size: PageSize) -> Size? {
+  patch_room(@map_homes.size, page_size, has_mark: @mark is not none)
 }
 
 // Returns the card page that this root belongs in.
@@ -72,7 +87,7 @@ pub fn Root.patch(self, page: Size, edit bytes: [u8]) {
 }
 
 pub fn Root.encode(self, geometry: Geometry) -> List<u8> {
-  require patch_room(@map_homes.size, geometry.page_size) is some(room) and @patches.size <= room
+  require @room(geometry.page_size) is some(room) and @patches.size <= room
   claim result.size == geometry.page_size
   claim if @map_homes.size == map_pages_for(@data_pages, geometry.page_size) {
     decode(result, geometry) == self
@@ -92,6 +107,7 @@ pub fn Root.encode(self, geometry: Geometry) -> List<u8> {
     bytes.extend([patch.page, patch.offset, patch.value])
   }
 
+  if @mark is some(mark) { bytes.extend([mark.plan_home, mark.pages_left]) }
   bytes.grow_to(geometry.page_size - checksum_size, 0)
   bytes.put_le32(checksum(bytes, geometry))
   bytes
@@ -127,7 +143,13 @@ pub fn decode(bytes: [u8], geometry: Geometry) -> Root? {
   })
 
   map_homes = copy body[header_size..header_size + map_pages]
-  Root { generation: body[0], data_pages, map_homes, patches }
+  mark = decode_mark(body[header_size + map_pages + patch_count * patch_size..])
+  Root { generation: body[0], data_pages, map_homes, patches, mark }
+}
+
+fn decode_mark(rest: [u8]) -> LoadMark? {
+  if rest.size < mark_size or rest[0] == 0 { return none }
+  LoadMark { plan_home: rest[0], pages_left: rest[1] }
 }
 
 fn checksum(body: [u8], geometry: Geometry) -> u32 {

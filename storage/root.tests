@@ -12,6 +12,27 @@ test "the format, worked by hand" {
   expect bytes[12..] == [0x28, 0x9a, 0xbe, 0x59]
 }
 
+test "a load's mark comes after the patches" {
+  bytes = Root { ..sample(), mark: LoadMark { plan_home: 30, pages_left: 12 } }.encode(small)
+  expect bytes[..12] == [7, 20, 1, 9, 4, 3, 15, 200, 30, 12, 0, 0]
+  expect bytes[12..] == [0xe0, 0x43, 0x62, 0xe0]
+}
+
+test "a full root reads back, with a mark or without, for every size of map" (mark: LoadMark?) {
+  geometry = Geometry { page_size: each(16, 32, 64, 128, 256), page_count: 256 }
+  for data_pages in 1..254 {
+    map_homes = List.filled(map_pages_for(data_pages, geometry.page_size), u8(9))
+    var root = Root { generation: 0, data_pages: u8(data_pages), map_homes, patches: [], mark }
+    room = root.room(geometry.page_size) else {
+      expect geometry.page_size == 16 and data_pages > if mark is none { 144 } else { 112 }
+      continue
+    }
+
+    root.patches = List.filled(room, Patch { page: 1, offset: 2, value: 3 })
+    expect decode(root.encode(geometry), geometry) == root
+  }
+}
+
 test "a root reads back as it was written" (generation: u8, data_pages: u8, patches: List<Patch>) {
   geometry = Geometry { page_size: each(32, 64, 256), page_count: 256 }
   map_pages = map_pages_for(data_pages, geometry.page_size)
