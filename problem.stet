@@ -17,6 +17,9 @@ pub type Problem =
   | over_allowance(Shortage)
   | too_few_spare_pages(Shortage)
   | card_changed  // Another tap was committed while this one was open, or it's another card.
+  | nothing_to_load
+  | repeated_file(Text)
+  | wrong_record_count(Text, Size)  // This has the number of records that the file has.
 
 pub data Shortage { needed: Int, available: Int }
 
@@ -43,6 +46,10 @@ Problem is Shown {
       :too_few_spare_pages(pages) =>
         "the update needs {pages.needed} spare pages, and the card has {pages.available}"
       :card_changed => "another tap changed the card during this one"
+      :nothing_to_load => "a load needs at least one file"
+      :repeated_file(path) => "{path} is in the load twice"
+      :wrong_record_count(path, count) =>
+        "a load of {path} has to have {count.with_noun("record", "records")}"
     }
   }
 }

@@ -4,6 +4,8 @@
 
 pub module
 
+part loads
+
 import ./chip { Chip, PageSize }
 import ./files/contents { Contents, file_in, has_places, slots_in, u16_at, u32_at }
 import ./files/directory
