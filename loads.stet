@@ -8,11 +8,42 @@ pub data NewFile { path: Text, records: List<List<u8>> }
 pub type Progress = done | pages_left(Size)
 pub data LoadReceipt { writes: Size, progress: Progress }
 
-// Makes one tap of a load, in at most `allowance` page writes.
-pub fn load(allowance: Size, files: [NewFile]) -> LoadReceipt fails Problem uses Chip {
+// Makes one tap of a load, in at most `allowance` page writes. Call it with the same id and files
+// until it's done. A load that begins in this tap leaves other taps the layout's least number of
+// spare pages, or `leave_spares` if that's more.
+pub fn load(allowance: Size, id: u32, files: [NewFile], leave_spares: Size = 0) -> LoadReceipt
+    fails Problem uses Chip {
   var tap = begin()
+  opened = copy tap.volume
   tap.replace_files(files)
-  LoadReceipt { writes: (take tap.volume).commit(allowance).writes, progress: :done }
+  label = label_for(id, files, tap.folders)
+  min_spares = max(leave_spares, layout.least_spares(tap.places, opened.geometry.page_size))
+  step = opened.tap_load(take tap.volume, label, min_spares, allowance)
+  LoadReceipt {
+    writes: step.writes,
+    progress: if step.pages_left is some(pages) { :pages_left(pages) } else { :done },
+  }
+}
+
+// The files are taken in the card's order, so the order that a reader gives doesn't matter.
+fn label_for(id: u32, files: [NewFile], folders: [Folder]) -> Label {
+  positions = Map.of_pairs(List.filled_by(files.size, index => (files[index].path, index)))
+  var numbers = List<Size>(), bytes = List<u8>()
+  for number, path in fixed_paths(folders) {
+    index = positions.get(path) else continue
+    numbers.push(number)
+    for record in files[index].records { bytes.extend(record) }
+  }
+
+  // A CRC wouldn't do. It's the same for all records that end in their own CRC.
+  Label { id, checksum: fnv.hash_32(bytes), files: numbers }
+}
+
+// The card knows a load's files by their positions in this list.
+fn fixed_paths(folders: [Folder]) -> List<Text> {
+  folders.flat_map(folder => {
+    folder.files.filter(file => file.kind is :fixed(_)).map(file => "{folder.name}/{file.name}")
+  })
 }
 
 fn Tap.replace_files(edit self, files: [NewFile]) {

@@ -20,6 +20,8 @@ pub type Problem =
   | nothing_to_load
   | repeated_file(Text)
   | wrong_record_count(Text, Size)  // This has the number of records that the file has.
+  | another_load(u32)               // This has the id of the load that's under way.
+  | cannot_track_load
 
 pub data Shortage { needed: Int, available: Int }
 
@@ -50,6 +52,8 @@ Problem is Shown {
       :repeated_file(path) => "{path} is in the load twice"
       :wrong_record_count(path, count) =>
         "a load of {path} has to have {count.with_noun("record", "records")}"
+      :another_load(id) => "another load is under way, with the id {id}"
+      :cannot_track_load => "the card's pages are too small to keep track of a load"
     }
   }
 }

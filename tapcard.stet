@@ -6,6 +6,8 @@ pub module
 
 part loads
 
+import fnv
+
 import ./chip { Chip, PageSize }
 import ./files/contents { Contents, file_in, has_places, slots_in, u16_at, u32_at }
 import ./files/directory
@@ -13,6 +15,7 @@ import ./files/layout { Area, Place }
 import ./files/ring { Ring }
 import ./problem
 import ./storage/image { Image, chip_holds }
+import ./storage/plan { Label }
 import ./storage/volume as volumes { Volume }
 
 pub type Records = directory.Records
@@ -54,7 +57,7 @@ pub fn format(folders: [Folder], spare_pages: Size) -> Space fails Problem uses 
   geometry = Chip.describe()
   directory_bytes = directory.encode(folders)
   files = layout.arrange(folders, directory_bytes.size, geometry.page_size)
-  min_spares = max(spare_pages, files.least_spares(geometry.page_size))
+  min_spares = max(spare_pages, layout.least_spares(files.places, geometry.page_size))
   spares = volumes.count_spares(geometry, files.pages, min_spares)
   volumes.format(files.first_contents(directory_bytes, geometry.page_size))
 

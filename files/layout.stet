@@ -186,9 +186,9 @@ fn records_of(kind: Kind) -> Records? {
 // Returns how many spare pages are enough for any one write, append or add, whatever earlier taps
 // have left. A commit can always copy the pages that the call changes and the map's pages that list
 // them, since that adds no patch to the root.
-pub fn Layout.least_spares(self, page_size: PageSize) -> Size {
+pub fn least_spares(places: Map<Text, Place>, page_size: PageSize) -> Size {
   var least: Size = 0
-  for _, place in @places {
+  for _, place in places {
     least = max(least, match place {
       :fixed(area) => area.most_copies(none, page_size)
       :cyclic(area, at) => area.most_copies(at, page_size)

@@ -67,15 +67,25 @@ pub fn Volume.commit(take self, allowance: Size) -> Outcome {
     return Outcome { writes: 0, copied: [] }
   }
 
-  // A torn root may be only a bit short of whole, and another torn write could finish it. So it's
-  // cleared before the spares that it names are reused.
-  is_torn = slots.pages[@root.next_page()] is :torn
-  var spares = spare_pages(@homes, @geometry)
+  is_torn = slots.is_torn_after(@root)
+  in_use = if @read_load() is some(load) { @homes + load.pages() } else { @homes }
+  spares = spare_pages(in_use, @geometry)
+  @stage(patches, spares, is_torn, allowance)
+}
+
+// Commits these differences in the cheapest way, or refuses them.
+fn Volume.stage(
+  take self,
+  patches: [Patch],
+  take spares: List<u8>,
+  is_torn: Bool,
+  allowance: Size,
+) -> Outcome {
   groups = @groups(patches, spares)
   copied = @choose_copies(groups, is_torn, allowance, spares.size)
   staging.assign_spares(groups, copied, edit spares)
   @load_pages(copied)
-  @replace_pages(copied, spares, is_torn and not copied.is_empty())
+  @replace_pages(copied, spares, [], is_torn and not copied.is_empty())
   Outcome { writes: writes_for(copied.size, is_torn), copied }
 }
 
@@ -119,12 +129,22 @@ fn Volume.load_pages(edit self, pages: [Size]) {
   for page in pages { @load_page(page) }
 }
 
-// Copies these loaded pages to spares, and then writes the next root.
-fn Volume.replace_pages(take self, pages: [Size], spares: [u8], clears_root: Bool) {
+// Copies these loaded pages to spares, writes those that a load sets `aside`, and then writes the
+// next root.
+fn Volume.replace_pages(
+  take self,
+  pages: [Size],
+  spares: [u8],
+  aside: [Staged],
+  clears_root: Bool,
+) {
   proved require are_sound_homes(spares, @geometry)
     and every spare in spares { not @homes.has(spare) }
-  claim Chip.write.calls.size <= Int(clears_root) + pages.size + 1
-  claim if succeeds { Chip.write.calls.size == Int(clears_root) + pages.size + 1 }
+  claim Chip.write.calls.size <= Int(clears_root) + pages.size + aside.size + 1
+  claim if succeeds {
+    Chip.write.calls.size == Int(clears_root) + pages.size + aside.size + 1
+  }
+
   claim if fails {
     (fails Problem.pulled or fails Problem.unconfirmed) and Chip.write failed _
   }
@@ -139,7 +159,8 @@ fn Volume.replace_pages(take self, pages: [Size], spares: [u8], clears_root: Boo
   }
 
   spec opened = self
-  staged = @move_pages(pages, spares)
+  var staged = @move_pages(pages, spares)
+  staged.extend(aside)
   root = @next_root()
   proof {
     whole_root_shows_all(opened, self, staged, root)

@@ -9,12 +9,13 @@
 // The old homes are spare from then on, so nothing ever has to be copied back. A few changed bytes
 // can skip the copy and stay in the root, as patches that are laid over a page when it's read.
 
-part commit, lemmas, view
+part commit, lemmas, loads, view
 
 import ../chip { Chip, Geometry }
 import ../problem { Problem, Shortage }
 import ./image { Image, Visit, are_sound_homes, chip_holds, has_sound_patches }
-import ./root as roots { Patch, Root, map_pages_for, patch_room, patched, root_pages }
+import ./plan as plans { Label, Plan }
+import ./root as roots { LoadMark, Patch, Root, map_pages_for, patch_room, patched, root_pages }
 import ./staging { DataPage, Group }
 
 // A page in memory, as its home holds it and as this tap wants it.
@@ -213,6 +214,10 @@ fn read_slot(page: Size, geometry: Geometry) -> Slot {
 }
 
 fn Slots.is_unformatted(self) -> Bool { not @pages.any(slot => slot is :whole(_)) }
+
+// A torn root may be only a bit short of whole, and another torn write could finish it. So it's
+// cleared before the spares that it names are reused.
+fn Slots.is_torn_after(self, root: Root) -> Bool { @pages[root.next_page()] is :torn }
 
 // Returns none if there's no root, or there are two and neither follows the other.
 fn Slots.current(self) -> Root? {

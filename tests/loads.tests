@@ -56,16 +56,24 @@ fn shown_route() -> List<NewFile> {
   })
 }
 
+// Makes one tap of route 101's load.
+fn tap_load() -> LoadReceipt {
+  writes = Chip.write.calls.size
+  receipt = tapcard.load(6, 7, route(101))
+  expect receipt.writes == Chip.write.calls.size - writes <= 6
+  receipt
+}
+
 test "a load that would be accepted as an update finishes in its tap" with Chip = crew_card() {
-  expect tapcard.load(34, route(101)) == LoadReceipt { writes: 34, progress: :done }
+  expect tapcard.load(34, 7, route(101)) == LoadReceipt { writes: 34, progress: :done }
   expect shown_route() == route(101)
-  expect tapcard.load(0, route(101)) == LoadReceipt { writes: 0, progress: :done }
+  expect tapcard.load(0, 7, route(101)) == LoadReceipt { writes: 0, progress: :done }
 }
 
 test "a load that changes one stop takes two writes" with Chip = crew_card() {
   var files = route(1)
   files[1].records[7] = filled(16, 200)
-  expect tapcard.load(6, files) == LoadReceipt { writes: 2, progress: :done }
+  expect tapcard.load(6, 7, files) == LoadReceipt { writes: 2, progress: :done }
   expect shown_route() == files
 }
 
@@ -77,14 +85,141 @@ test "a load of the wrong files or records is refused, and writes nothing" with 
   records = List.filled(30, filled(20, 1))
   writes = Chip.writes
 
-  expect tapcard.load(6, []) fails :nothing_to_load
-  expect tapcard.load(6, route(101) + route(101)) fails :repeated_file("route/name")
-  expect tapcard.load(6, each(few, many)) fails :wrong_record_count("route/stops", 60)
-  expect tapcard.load(6, short) fails :wrong_record_size("route/stops", 16)
-  expect tapcard.load(6, [NewFile { path: "a/b", records }]) fails :no_such_file("a/b")
+  expect tapcard.load(6, 7, []) fails :nothing_to_load
+  expect tapcard.load(6, 7, route(101) + route(101)) fails :repeated_file("route/name")
+  expect tapcard.load(6, 7, each(few, many)) fails :wrong_record_count("route/stops", 60)
+  expect tapcard.load(6, 7, short) fails :wrong_record_size("route/stops", 16)
+  expect tapcard.load(6, 7, [NewFile { path: "a/b", records }]) fails :no_such_file("a/b")
   for path in ["crew/checks", "crew/trips"] {
-    expect tapcard.load(6, [NewFile { path, records }]) fails :wrong_kind(named) and named == path
+    expect tapcard.load(6, 7, [NewFile { path, records }]) fails :wrong_kind(named)
+      and named == path
   }
 
   expect Chip.writes == writes
+}
+
+test "a route trickles onto the card, and becomes current in its last tap" with Chip = crew_card() {
+  var left = List<Size>()
+  while tap_load().progress is :pages_left(pages) {
+    expect shown_route() == route(1)
+    left.push(pages)
+  }
+
+  expect left == [27, 22, 17, 12, 7, 2] and shown_route() == route(101)
+  expect tapcard.load(0, 7, route(101)) == LoadReceipt { writes: 0, progress: :done }
+}
+
+fn check_and_trip(number: Int) {
+  _ = tapcard.update(8, (edit tap) => {
+    tap.append("crew/checks", filled(20, number))
+    tap.add("crew/trips", 1)
+  })
+}
+
+fn has_checks_and_trips(count: Size) -> Bool {
+  tapcard.inspect(tap => (tap.records("crew/checks"), tap.count("crew/trips")))
+    == (List.filled_by(count, index => filled(20, index + 1)), count)
+}
+
+test "checks and trips go on between a load's taps" with Chip = crew_card() {
+  var taps = 1
+  while tap_load().progress is not :done {
+    check_and_trip(taps)
+    taps += 1
+  }
+
+  expect taps <= 10 and shown_route() == route(101) and has_checks_and_trips(taps - 1)
+}
+
+test "another load is refused, but not this one with its files in another order"
+    with Chip = crew_card() {
+  _ = tap_load()
+  var one_byte = route(101)
+  one_byte[1].records[59][15] = 0
+  writes = Chip.writes
+  for (id, files) in [(8, route(101)), (7, one_byte), (7, route(1)), (7, copy route(101)[1..])] {
+    expect tapcard.load(99, u32(id), files) fails :another_load(7)
+  }
+
+  expect Chip.writes == writes
+  expect tapcard.load(6, 7, route(101).reversed()).progress == :pages_left(22)
+}
+
+test "a load has to leave the least spare pages" with Chip = formatted(crew_folders(), 107) {
+  writes = Chip.writes
+  expect tap_load() fails :too_few_spare_pages(Shortage { needed: 36, available: 30 })
+  expect Chip.writes == writes
+}
+
+test "a reader can have a load leave more spare pages" with Chip = formatted(crew_folders(), 128) {
+  writes = Chip.writes
+  expect tapcard.load(6, 7, route(101), leave_spares: 25) fails :too_few_spare_pages(short)
+    and short == Shortage { needed: 57, available: 51 }
+
+  expect Chip.writes == writes
+  expect tapcard.load(6, 7, route(101), leave_spares: 10).progress == :pages_left(27)
+  expect tapcard.load(6, 7, route(101), leave_spares: 25).progress == :pages_left(22)
+}
+
+test "on the smallest card where a load begins, no tap of one call is refused" {
+  with Chip = formatted(crew_folders(), 112) { expect tap_load() fails :too_few_spare_pages(_) }
+  with Chip = formatted(crew_folders(), 113) {
+    var number = 0
+    loop {
+      progress = tap_load().progress
+      for _ in 0..200 {
+        number += 1
+        _ = tapcard.update(99, (edit tap) => match number % 3 {
+          0 => tap.append("crew/checks", filled(20, number))
+          1 => tap.append("crew/log", filled(8, number))
+          else => tap.add("crew/trips", 1)
+        })
+      }
+
+      if progress is :done { break }
+    }
+
+    expect shown_route() == route(101)
+  }
+}
+
+test "a load keeps what other taps put in the pages that it shares" {
+  files = [cyclic("checks", 5, 20), fixed("stops", 30, 20), cyclic("log", 5, 20), counter("trips")]
+  stops = List.filled_by(30, stop => filled(20, 101 + stop))
+  with Chip = formatted([Folder { name: "crew", files }], 128) {
+    var trips = 0
+    while tapcard.load(8, 7, [NewFile { path: "crew/stops", records: stops }]).progress != :done {
+      for _ in 0..5 {
+        trips += 1
+        _ = tapcard.update(12, (edit tap) => {
+          tap.append("crew/checks", filled(20, trips))
+          tap.append("crew/log", filled(20, 200 + trips))
+          tap.add("crew/trips", 1)
+        })
+      }
+    }
+
+    tapcard.inspect(tap => {
+      expect tap.records("crew/stops") == stops and tap.count("crew/trips") == trips >= 10
+      expect tap.records("crew/checks") == List.filled_by(5, i => filled(20, trips - 4 + i))
+      expect tap.records("crew/log") == List.filled_by(5, i => filled(20, 196 + trips + i))
+    })
+  }
+}
+
+test "pages of 16 bytes keep track of a load if the layout fills at most 112" {
+  (records, can_track) = each((110, true), (111, false))
+  files = [NewFile { path: "a/b", records: List.filled(records, filled(16, 1)) }]
+  with Chip =
+      formatted([Folder { name: "a", files: [fixed("b", records, 16), counter("c")] }], 256, 16) {
+    writes = Chip.writes
+    if can_track {
+      while tapcard.load(9, 7, files).progress != :done {}
+    } else {
+      expect tapcard.load(9, 7, files) fails :cannot_track_load
+      expect Chip.writes == writes and tapcard.load(256, 7, files).progress == :done
+    }
+
+    expect tapcard.inspect(tap => tap.records("a/b")) == files[0].records
+  }
 }
