@@ -25,6 +25,21 @@ pub fn load(allowance: Size, id: u32, files: [NewFile], leave_spares: Size = 0) 
   }
 }
 
+// `files` has the paths of the load's files, in the card's order.
+pub data LoadStatus { id: u32, files: List<Text>, pages_left: Size }
+
+// Returns the load that's under way, if there is one. This never writes to the card.
+pub fn load_status() -> LoadStatus? fails Problem uses Chip { begin().load_status() }
+
+fn Tap.load_status(self) -> LoadStatus? {
+  under_way = try @volume.read_load()
+  label = under_way.plan.label
+  paths = fixed_paths(@folders)
+  if label.files.any(number => number >= paths.size) { fail Problem.damaged }
+  files = label.files.map(number => paths[number])
+  LoadStatus { id: label.id, files, pages_left: under_way.pages_left }
+}
+
 // The files are taken in the card's order, so the order that a reader gives doesn't matter.
 fn label_for(id: u32, files: [NewFile], folders: [Folder]) -> Label {
   positions = Map.of_pairs(List.filled_by(files.size, index => (files[index].path, index)))

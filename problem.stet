@@ -21,6 +21,7 @@ pub type Problem =
   | repeated_file(Text)
   | wrong_record_count(Text, Size)  // This has the number of records that the file has.
   | another_load(u32)               // This has the id of the load that's under way.
+  | being_loaded(Text)
   | cannot_track_load
 
 pub data Shortage { needed: Int, available: Int }
@@ -53,6 +54,7 @@ Problem is Shown {
       :wrong_record_count(path, count) =>
         "a load of {path} has to have {count.with_noun("record", "records")}"
       :another_load(id) => "another load is under way, with the id {id}"
+      :being_loaded(path) => "{path} can't be written while it's being loaded"
       :cannot_track_load => "the card's pages are too small to keep track of a load"
     }
   }

@@ -77,6 +77,7 @@ pub unique type Tap {
   pub readonly folders: List<Folder>,
   places: Map<Text, Place>,
   written: List<Written> = [],
+  being_loaded: Set<Text> = Set(),  // The files that `write` refuses.
 }
   claim every method { Chip.write never called }
 
@@ -140,6 +141,7 @@ pub fn update<E>(allowance: Size, change: fn(edit Tap) fails E | Problem) -> Rec
   } except [change]
 
   var tap = begin()
+  if tap.load_status() is some(status) { tap.being_loaded = Set.of(status.files) }
   change(edit tap)
   page_size = tap.volume.geometry.page_size
   outcome = (take tap.volume).commit(allowance)
@@ -304,6 +306,11 @@ pub fn Tap.write(edit self, path: Str, index: Int, record: [u8]) fails Problem u
   :fixed(area) = @place(path) else fail Problem.wrong_kind(path)
   if not (0 <= index < area.records.count) { fail Problem.no_such_record(path, index) }
   if record.size != area.records.size { fail Problem.wrong_record_size(path, area.records.size) }
+  if @being_loaded.has(path) {
+    @volume.check_is_current()
+    fail Problem.being_loaded(path)
+  }
+
   @put(path, area.record_start(index), record)
   prove every card: Image {
     if (old self).is_on(card) {

@@ -1,6 +1,6 @@
 // Loads new routes onto a crew's card.
 
-import tapcard { Folder, LoadReceipt, NewFile, Shortage, counter, cyclic, fixed }
+import tapcard { Folder, LoadReceipt, LoadStatus, NewFile, Shortage, counter, cyclic, fixed }
 
 import ../chip { Chip, Geometry }
 import ../simulated { Card }
@@ -101,11 +101,15 @@ test "a load of the wrong files or records is refused, and writes nothing" with 
 test "a route trickles onto the card, and becomes current in its last tap" with Chip = crew_card() {
   var left = List<Size>()
   while tap_load().progress is :pages_left(pages) {
-    expect shown_route() == route(1)
+    writes = Chip.writes
+    expect tapcard.load_status()
+      == LoadStatus { id: 7, files: ["route/name", "route/stops"], pages_left: pages }
+    expect shown_route() == route(1) and Chip.writes == writes
     left.push(pages)
   }
 
   expect left == [27, 22, 17, 12, 7, 2] and shown_route() == route(101)
+  expect tapcard.load_status() is none
   expect tapcard.load(0, 7, route(101)) == LoadReceipt { writes: 0, progress: :done }
 }
 
@@ -222,4 +226,37 @@ test "pages of 16 bytes keep track of a load if the layout fills at most 112" {
 
     expect tapcard.inspect(tap => tap.records("a/b")) == files[0].records
   }
+}
+
+test "a load's id can be any 32-bit number" with Chip = crew_card() {
+  id = each(u32(0), u32(4_294_967_295))
+  _ = tapcard.load(6, id, route(101))
+  expect tapcard.load_status()?.id == id
+}
+
+test "only the files that are being loaded refuse a write" with Chip = crew_card() {
+  _ = tapcard.load(6, 7, route(101)[1..])
+  receipt = tapcard.update(4, (edit tap) => {
+    expect tap.write("route/stops", 3, filled(16, each(4, 9))) fails :being_loaded("route/stops")
+    tap.write("route/name", 0, filled(32, 9))
+  })
+
+  expect receipt.staging.keys() == ["route/name"]
+  while tapcard.load(6, 7, route(101)[1..]).progress != :done {}
+  expect shown_route() == [route(9)[0], route(101)[1]]
+}
+
+test "an update is refused if a load begins or goes on inside it" with Chip = crew_card() {
+  if each(true, false) { _ = tap_load() }
+  expect tapcard.update(9, (edit tap) => {
+    _ = tap_load()
+    tap.write("route/stops", 3, filled(16, 9))
+  }) fails :card_changed
+}
+
+test "erasing the card ends a load" with Chip = crew_card() {
+  _ = tap_load()
+  tapcard.erase()
+  expect tapcard.load_status() fails :not_formatted
+  expect tapcard.format(crew_folders(), 0).spare_pages == 51 and tapcard.load_status() is none
 }
