@@ -25,6 +25,12 @@ pub fn load(allowance: Size, id: u32, files: [NewFile], leave_spares: Size = 0) 
   }
 }
 
+// Ends the load that's under way, and leaves its files with their old contents. Returns the page
+// writes that it made: 1, or 0 if there was no load.
+pub fn cancel_load(allowance: Size) -> Size fails Problem uses Chip {
+  volumes.open().cancel_load(allowance)
+}
+
 // `files` has the paths of the load's files, in the card's order.
 pub data LoadStatus { id: u32, files: List<Text>, pages_left: Size }
 

@@ -170,3 +170,16 @@ fn Volume.finish_load(take self, under_way: Load?, changed: [Size], allowance: S
   spares = spare_pages(in_use, @geometry)
   @stage(patches, spares, is_torn, allowance)
 }
+
+// Ends any load, and returns how many writes that took. Without the mark, its pages are spare
+// again, so this works even if its plan is damaged.
+pub fn Volume.cancel_load(take self, allowance: Size) -> Size {
+  if @root.mark is none { return 0 }
+  if allowance < 1 {
+    fail Problem.over_allowance(Shortage { needed: 1, available: allowance })
+  }
+
+  @root.mark = none
+  @replace_pages([], [], [], false)
+  1
+}

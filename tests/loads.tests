@@ -260,3 +260,47 @@ test "erasing the card ends a load" with Chip = crew_card() {
   expect tapcard.load_status() fails :not_formatted
   expect tapcard.format(crew_folders(), 0).spare_pages == 51 and tapcard.load_status() is none
 }
+
+fn write_stop(index: Int) {
+  _ = tapcard.update(6, (edit tap) => tap.write("route/stops", index, filled(16, 9)))
+}
+
+test "a load stands in the way until it's cancelled" with Chip = crew_card() {
+  for _ in 0..2 { _ = tap_load() }
+  writes = Chip.writes
+  expect write_stop(3) fails :being_loaded("route/stops")
+  expect tapcard.load(6, each(u32(8), u32(7)), route(151)) fails :another_load(7)
+  expect tapcard.load(0, 7, route(101)) fails :over_allowance(Shortage { needed: 2, available: 0 })
+  expect tapcard.cancel_load(0) fails :over_allowance(Shortage { needed: 1, available: 0 })
+  expect Chip.writes == writes
+
+  expect tapcard.cancel_load(6) == 1 and Chip.writes == writes + 1
+  expect shown_route() == route(1) and tapcard.load_status() is none
+  write_stop(3)
+  while tapcard.load(6, 8, route(151)).progress != :done {}
+  expect shown_route() == route(151)
+}
+
+test "with no load under way, cancelling writes nothing" with Chip = crew_card() {
+  writes = Chip.writes
+  expect tapcard.cancel_load(each(0, 6)) == 0 and Chip.writes == writes
+}
+
+test "300 loads, a third of them cancelled, give all of their spares back" with Chip = crew_card() {
+  set_time_limit(120s)
+  for number in 1..=300 {
+    files = route(if number % 2 == 1 { 101 } else { 1 })
+    if number % 3 == 0 {
+      for _ in 0..2 { _ = tapcard.load(6, 7, files) }
+      expect tapcard.cancel_load(6) == 1
+    }
+
+    while tapcard.load(6, 7, files).progress != :done {}
+    expect shown_route() == files
+  }
+
+  expect tapcard.load(6, 7, route(151), leave_spares: 99) fails :too_few_spare_pages(short)
+    and short.available == 51
+
+  expect update_to(route(151)) == 34 and shown_route() == route(151)
+}
