@@ -45,4 +45,4 @@ None.
 - A load only begins if its first tap can also put one of its pages on the card.
 - The spares that a reader asks a load to leave count only on the tap that begins it. They don't stop a load that finishes in one tap.
 - A write to a file that's being loaded is refused even if it would change nothing.
-- If the card's own record of a load is damaged, updates, loads and asking about the load fail with `:damaged`. Reading the files and cancelling still work.
+- If the card's own record of a load is damaged, updates, loads and `load_status` may fail with `:damaged`, or the load may pass for another. Reading the files and cancelling still work.

@@ -1,9 +1,13 @@
 // Loads new routes onto a crew's card.
 
-import tapcard { Folder, LoadReceipt, LoadStatus, NewFile, Shortage, counter, cyclic, fixed }
+import crc
+
+import tapcard {
+  Folder, LoadReceipt, LoadStatus, NewFile, Problem, Shortage, counter, cyclic, fixed,
+}
 
 import ../chip { Chip, Geometry }
-import ../simulated { Card }
+import ../simulated { Card, Tear }
 
 fn filled(size: Size, value: Int) -> List<u8> { List.filled(size, u8.wrap(value)) }
 
@@ -303,4 +307,155 @@ test "300 loads, a third of them cancelled, give all of their spares back" with 
     and short.available == 51
 
   expect update_to(route(151)) == 34 and shown_route() == route(151)
+}
+
+const tears: List<Tear> = [
+  :old_bytes,
+  :new_bytes,
+  :first_bytes(9),
+  :erased,
+  :mixed_bits(1),
+  :noise(1),
+]
+
+// Returns the card as it's left by a pull during that call of the load's next tap, or none if the
+// tap has fewer calls.
+fn pulled_during(card: Card, call: Size, tear: Tear) -> Card? {
+  var pulled = copy card
+  pulled.pull_after(call, tear)
+  _ = with Chip = edit pulled { tapcard.load(6, 7, route(101)) } catch problem {
+    expect problem is :pulled | :unconfirmed
+    pulled.present()
+    return pulled
+  }
+
+  none
+}
+
+test "a pull during any read or write of a load loses at most that tap's progress" {
+  set_time_limit(120s)
+  tear = each(tears)
+  var card = crew_card(), checks = 0, left = 31
+  loop {
+    var call = 0
+    while pulled_during(card, call, tear) is some(pulled) {
+      with Chip = copy pulled {
+        status = tapcard.load_status()
+        if shown_route() == route(101) {
+          expect status is none
+        } else {
+          expect shown_route() == route(1) and (status?.pages_left else 31) <= left
+        }
+
+        expect has_checks_and_trips(checks)
+        var more = checks
+        while tap_load().progress != :done {
+          more += 1
+          check_and_trip(more)
+        }
+
+        expect shown_route() == route(101) and has_checks_and_trips(more)
+      }
+
+      call += 1
+    }
+
+    progress = with Chip = edit card { tap_load().progress }
+    :pages_left(pages) = progress else break
+    left = pages
+    checks += 1
+    with Chip = edit card { check_and_trip(checks) }
+  }
+}
+
+fn card_under_way() -> Card {
+  var card = crew_card()
+  for _ in 0..2 {
+    _ = with Chip = edit card { tapcard.load(6, 7, route(101)) }
+  }
+
+  card
+}
+
+test "a pull during a cancel leaves the old route, and all of the load or none" {
+  var card = card_under_way()
+  card.pull_after(each(0..7), each(tears))
+  _ = with Chip = edit card { tapcard.cancel_load(1) } catch problem {
+    expect problem is :pulled | :unconfirmed
+  }
+
+  card.present()
+  with Chip = edit card {
+    expect shown_route() == route(1) and tapcard.load_status()?.pages_left is none | some(22)
+    while tap_load().progress != :done {}
+    expect shown_route() == route(101)
+  }
+}
+
+// A torn commit record may name spare pages, and a later tear could make it whole.
+test "a load clears a torn commit record before it writes any other page" {
+  var card = crew_card()
+  loop {
+    // One less than the calls of a whole tap is its commit record.
+    var whole = copy card
+    progress = with Chip = edit whole { tapcard.load(6, 7, route(101)).progress }
+    calls = whole.reads + whole.writes - card.reads - card.writes
+    torn = pulled_during(card, calls - 1, :noise(1)) else panic("the tap has that many calls")
+    with Chip = copy torn {
+      earlier = Chip.write.calls.size
+      _ = tap_load()
+      first = Chip.write.calls[earlier].args
+      expect first.page < 2 and first.bytes == filled(32, 0)
+    }
+
+    if progress is :done { break }
+    card = whole
+  }
+}
+
+// Returns the card with one byte changed, in the page that has these bytes at this offset.
+fn with_damage(card: Card, offset: Size, bytes: [u8], at: Size, value: u8) -> Card {
+  page = card.memory.chunks(32).list().find_where(page => page[offset..].starts_with(bytes))
+    else panic("a page has those bytes")
+
+  var memory = copy card.memory
+  memory[page * 32 + at] = value
+  Card.from_memory(card.geometry, memory) else panic("the size is the same")
+}
+
+test "a load whose plan is damaged can be cancelled, and its card can still be read" {
+  // These link to a root, to no page and to a file's, borrow the roots, and name a third fixed
+  // file.
+  (at, value) = each((0, 1), (0, 128), (0, 2), (9, 3), (25, 7))
+  with Chip = with_damage(card_under_way(), 1, [7, 0, 0, 0], at, u8(value)) {
+    expect tapcard.load_status() fails :damaged
+    expect check_and_trip(1) fails :damaged
+    expect tap_load() fails problem
+      and problem == if at == 25 { Problem.another_load(7) } else { :damaged }
+    expect shown_route() == route(1) and tapcard.cancel_load(1) == 1
+    check_and_trip(1)
+  }
+}
+
+test "a page that has gone wrong since an earlier tap wrote it is written again" {
+  with Chip = with_damage(card_under_way(), 0, filled(16, 101) + filled(16, 102), 5, 0) {
+    while tap_load().progress != :done {}
+    expect shown_route() == route(101)
+  }
+}
+
+fn with_own_crc(bytes: [u8]) -> List<u8> { concat([bytes, crc.crc32(0, bytes).le_bytes()]) }
+
+test "loads are told apart even if each record ends in its own CRC" with Chip = crew_card() {
+  var first = route(101), second = route(151)
+  for edit file in first {
+    file.records = file.records.map(record => with_own_crc(record[4..]))
+  }
+
+  for edit file in second {
+    file.records = file.records.map(record => with_own_crc(record[4..]))
+  }
+
+  _ = tapcard.load(6, 7, first)
+  expect tapcard.load(6, 7, second) fails :another_load(7)
 }
