@@ -9,14 +9,14 @@ import ../chip { Chip }
 import ../simulated { Card, Tear }
 import ./earlier { earlier_card }
 
-type Contents = records(List<List<u8>>) | count(Int)
-type Step = write(Int, List<u8>) | append(List<u8>) | add(Int)
-data Edit { file: Int, step: Step }
+pub type Contents = records(List<List<u8>>) | count(Int)
+pub type Step = write(Int, List<u8>) | append(List<u8>) | add(Int)
+pub data Edit { file: Int, step: Step }
 
 const max_count = 4_294_967_295
 
 // The model has one of these for each file.
-fn first_contents(file: File) -> Contents {
+pub fn first_contents(file: File) -> Contents {
   match file.kind {
     :fixed(records) => :records(List.filled(records.count, List.filled(records.size, u8(0))))
     :cyclic(_) => :records([])
@@ -24,7 +24,7 @@ fn first_contents(file: File) -> Contents {
   }
 }
 
-fn after_step(contents: Contents, file: File, step: Step) -> Contents {
+pub fn after_step(contents: Contents, file: File, step: Step) -> Contents {
   match (contents, file.kind, step) {
     (:count(count), _, :add(amount)) =>
       :count(if 0 <= count + amount <= max_count { count + amount } else { count })
@@ -44,7 +44,7 @@ fn concat_three(first: [List<u8>], middle: List<u8>, last: [List<u8>]) -> List<L
 }
 
 // A count that would leave its range is refused, and the tap goes on.
-fn perform(edit tap: Tap, edits: [Edit]) {
+pub fn perform(edit tap: Tap, edits: [Edit]) {
   for each in edits {
     path = "crew/{each.file}"
     match each.step {
@@ -66,13 +66,13 @@ fn contents_of(tap: Tap) -> List<Contents> {
   })
 }
 
-fn shown(card: Card) -> List<Contents> {
+pub fn shown(card: Card) -> List<Contents> {
   var again = copy card
   again.present()
   with Chip = edit again { tapcard.inspect(tap => contents_of(tap)) }
 }
 
-fn random_file(edit rng: Rng, name: Str) -> File {
+pub fn random_file(edit rng: Rng, name: Str) -> File {
   match rng.below(3) {
     0 => tapcard.fixed(name, 1 + rng.below(8), 1 + rng.below(40))
     1 => tapcard.cyclic(name, 1 + rng.below(5), 1 + rng.below(40))
@@ -81,7 +81,7 @@ fn random_file(edit rng: Rng, name: Str) -> File {
 }
 
 // Half of these are nearly all zeros, so that small changes are as common as large ones.
-fn random_record(edit rng: Rng, size: Size) -> List<u8> {
+pub fn random_record(edit rng: Rng, size: Size) -> List<u8> {
   if rng.chance(0.5) { return rng.bytes(size) }
   var record = List.filled(size, u8(0))
   record[rng.below(size)] = u8(rng.below(3))
@@ -100,7 +100,7 @@ fn random_amount(edit rng: Rng) -> Int {
   if rng.chance(0.4) { -size } else { size }
 }
 
-fn random_edit(edit rng: Rng, files: [File]) -> Edit {
+pub fn random_edit(edit rng: Rng, files: [File]) -> Edit {
   file = rng.below(files.size)
   step: Step = match files[file].kind {
     :fixed(records) => :write(rng.below(records.count), random_record(edit rng, records.size))
@@ -111,7 +111,7 @@ fn random_edit(edit rng: Rng, files: [File]) -> Edit {
   Edit { file, step }
 }
 
-fn random_tear(edit rng: Rng) -> Tear {
+pub fn random_tear(edit rng: Rng) -> Tear {
   match rng.below(6) {
     0 => :old_bytes
     1 => :new_bytes
