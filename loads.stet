@@ -13,6 +13,37 @@ pub data LoadReceipt { writes: Size, progress: Progress }
 // spare pages, or `leave_spares` if that's more.
 pub fn load(allowance: Size, id: u32, files: [NewFile], leave_spares: Size = 0) -> LoadReceipt
     fails Problem uses Chip {
+  // The card shows what it did before until the load is done, wherever it's pulled. Then each of
+  // the load's files has just its new records, and every other file is as this tap found it.
+  claim every visit: Visit {
+    spec has_all = (every file in files {
+      file_on(visit.after, file.path) == Contents.fixed(file.records)
+    })
+      and every path: Text {
+        names(files, path) or file_on(visit.after, path) == file_on(visit.before, path)
+      }
+
+    spec has_none = visit.after.shown() == visit.before.shown()
+    if chip_holds(visit.before) and visit.fits_writes() {
+      if succeeds {
+        if result.progress is :done { has_all } else { has_none }
+      } else {
+        has_none or (fails Problem.unconfirmed and has_all)
+      }
+    }
+  }
+
+  // Otherwise a real card could break `chip_holds`, and the claim above would say nothing.
+  claim before Chip.read(_, _) { Chip.write never called }
+
+  // It never goes over the allowance, it reports what it wrote, and a refusal writes nothing.
+  claim Chip.write.calls.size <= allowance
+  claim if succeeds { result.writes == Chip.write.calls.size }
+  claim if fails and not (fails Problem.pulled or fails Problem.unconfirmed) {
+    Chip.write never called
+  }
+
+  proof image.kept_pages_show_the_same()
   var tap = begin()
   opened = copy tap.volume
   tap.replace_files(files)
@@ -25,17 +56,36 @@ pub fn load(allowance: Size, id: u32, files: [NewFile], leave_spares: Size = 0) 
   }
 }
 
+spec fn names(files: [NewFile], path: Str) -> Bool {
+  any file in files { file.path == path }
+}
+
 // Ends the load that's under way, and leaves its files with their old contents. Returns the page
 // writes that it made: 1, or 0 if there was no load.
 pub fn cancel_load(allowance: Size) -> Size fails Problem uses Chip {
+  claim every visit: Visit {
+    if chip_holds(visit.before) and visit.fits_writes() {
+      visit.after.shown() == visit.before.shown()
+    }
+  }
+
+  claim before Chip.read(_, _) { Chip.write never called }
+  claim Chip.write.calls.size <= min(1, allowance)
+  claim never fails Problem.too_few_spare_pages(_)
+
+  proof image.kept_pages_show_the_same()
   volumes.open().cancel_load(allowance)
 }
 
 // `files` has the paths of the load's files, in the card's order.
 pub data LoadStatus { id: u32, files: List<Text>, pages_left: Size }
 
-// Returns the load that's under way, if there is one. This never writes to the card.
-pub fn load_status() -> LoadStatus? fails Problem uses Chip { begin().load_status() }
+// Returns the load that's under way, if there is one.
+pub fn load_status() -> LoadStatus? fails Problem uses Chip {
+  claim Chip.write never called
+
+  begin().load_status()
+}
 
 fn Tap.load_status(self) -> LoadStatus? {
   under_way = try @volume.read_load()
@@ -67,20 +117,53 @@ fn fixed_paths(folders: [Folder]) -> List<Text> {
   })
 }
 
+// These files have their new records, and no other has changed.
+spec fn Tap.has_replaced(self, earlier: Tap, card: Image, files: [NewFile]) -> Bool {
+  @is_on(card)
+    and (every file in files { @file(card, file.path) == Contents.fixed(file.records) })
+    and every path: Text {
+      names(files, path) or @file(card, path) == earlier.file(card, path)
+    }
+}
+
 fn Tap.replace_files(edit self, files: [NewFile]) {
+  claim every card: Image {
+    if succeeds and (old self).is_on(card) { @has_replaced(old self, card, files) }
+  }
+
   if files.is_empty() { fail Problem.nothing_to_load }
   var paths = Set<Text>()
-  for file in files {
+  for done, file in files {
+    invariant every earlier in files[..done] { paths.has(earlier.path) }
+    invariant every card: Image {
+      if (old self).is_on(card) { @has_replaced(old self, card, files[..done]) }
+    }
+
     if not paths.add(file.path) { fail Problem.repeated_file(file.path) }
     @replace_file(file)
   }
 }
 
 fn Tap.replace_file(edit self, file: NewFile) {
+  claim every card: Image {
+    if succeeds and (old self).is_on(card) {
+      @follows(old self, card, file.path, Contents.fixed(file.records), false)
+    }
+  }
+
   :fixed(area) = @place(file.path) else fail Problem.wrong_kind(file.path)
   if file.records.size != area.records.count {
     fail Problem.wrong_record_count(file.path, area.records.count)
   }
 
-  for index, record in file.records { @write(file.path, index, record) }
+  for index, record in file.records {
+    invariant every card: Image {
+      spec rest = slots_in((old self).bytes(card), area)[index..]
+      if (old self).is_on(card) {
+        @follows(old self, card, file.path, Contents.fixed(file.records[..index] + rest), false)
+      }
+    }
+
+    @write(file.path, index, record)
+  }
 }

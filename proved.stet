@@ -1,7 +1,7 @@
 // This file is only here for its proofs, and the package's users can't import it.
 
 import ./chip { Chip }
-import ./files/contents { Contents, file_in }
+import ./files/contents { Contents, file_on }
 import ./storage/image { Image, Visit, chip_holds }
 import ./tapcard { Problem, Tap }
 
@@ -16,11 +16,6 @@ pub fn any_update(allowance: Size, path: Str, index: Int, record: [u8], amount: 
 
 pub type Step = write(Int, List<u8>) | append(List<u8>) | add(Int)
 pub data Call { path: Text, step: Step }
-
-// What a reader finds at this path on this card.
-spec fn file_on(card: Image, path: Str) -> Contents? {
-  file_in(try card.shown(), card.geometry.page_size, path)
-}
 
 // What these calls should make of the file at this path.
 spec fn file_after(card: Image, calls: [Call], path: Str) -> Contents? {

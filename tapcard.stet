@@ -9,12 +9,12 @@ part loads
 import fnv
 
 import ./chip { Chip, PageSize }
-import ./files/contents { Contents, file_in, has_places, slots_in, u16_at, u32_at }
+import ./files/contents { Contents, file_in, file_on, has_places, slots_in, u16_at, u32_at }
 import ./files/directory
 import ./files/layout { Area, Place }
 import ./files/ring { Ring }
 import ./problem
-import ./storage/image { Image, chip_holds }
+import ./storage/image { Image, Visit, chip_holds }
 import ./storage/plan { Label }
 import ./storage/volume as volumes { Volume }
 
@@ -299,7 +299,8 @@ pub fn Tap.records(self, path: Str) -> List<List<u8>> fails Problem uses Chip {
 // Replaces a record of a fixed file. Only the bytes that differ have a cost.
 pub fn Tap.write(edit self, path: Str, index: Int, record: [u8]) fails Problem uses Chip {
   claim every card: Image {
-    spec wanted = (old self).file(card, path)?.after_write(index, record)
+    spec replaced = (old self).file(card, path)?.after_write(index, record)
+    spec wanted = if (old @being_loaded).has(path) { none } else { replaced }
     if (old self).is_on(card) { @follows(old self, card, path, wanted, fails) }
   }
 

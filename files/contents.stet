@@ -1,6 +1,7 @@
 // What a volume's bytes mean as files, and what each call should do to one. Only claims use this.
 
 import ../chip { PageSize }
+import ../storage/image { Image }
 import ../storage/volume { overwritten }
 import ./directory { Records }
 import ./layout { Area, Place, Span, are_apart }
@@ -97,6 +98,11 @@ pub spec fn places_in(bytes: [u8], page_size: PageSize) -> Map<Text, Place>? {
 // What a reader finds at this path, or none if there's no such file.
 pub spec fn file_in(bytes: [u8], page_size: PageSize, path: Str) -> Contents? {
   contents_at(bytes, try (try places_in(bytes, page_size)).get(path))
+}
+
+// What a reader finds at this path on this card.
+pub spec fn file_on(card: Image, path: Str) -> Contents? {
+  file_in(try card.shown(), card.geometry.page_size, path)
 }
 
 // The volume's directory gives these places, which are apart from it and from each other.

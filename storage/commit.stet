@@ -81,6 +81,31 @@ fn Volume.stage(
   is_torn: Bool,
   allowance: Size,
 ) -> Outcome {
+  proved require @are_spare(spares)
+  claim every visit: Visit {
+    spec has_all = visit.after.shown() == @contents(visit.before)
+    spec has_none = visit.after.shown() == visit.before.shown()
+    if @may_write_on(visit.before, spares) and chip_holds(visit.before) and visit.fits_writes() {
+      if succeeds { has_all } else { has_none or (fails Problem.unconfirmed and has_all) }
+    }
+  }
+
+  claim Chip.write.calls.size <= allowance
+  claim if succeeds { result.writes == Chip.write.calls.size }
+  claim if fails and not (fails Problem.pulled or fails Problem.unconfirmed) {
+    Chip.write never called
+  }
+
+  claim if fails {
+    fails Problem.over_allowance(_)
+      or fails Problem.too_few_spare_pages(_)
+      or ((fails Problem.pulled or fails Problem.unconfirmed)
+        and (Chip.read failed _ or Chip.write failed _))
+  }
+
+  claim if fails Problem.pulled { write_root never called }
+
+  proof image.kept_pages_show_the_same()
   groups = @groups(patches, spares)
   copied = @choose_copies(groups, is_torn, allowance, spares.size)
   staging.assign_spares(groups, copied, edit spares)
@@ -138,8 +163,8 @@ fn Volume.replace_pages(
   aside: [Staged],
   clears_root: Bool,
 ) {
-  proved require are_sound_homes(spares, @geometry)
-    and every spare in spares { not @homes.has(spare) }
+  proved require @are_spare(spares) and @are_spare(homes_of(aside))
+  proved require every page in aside { not spares.has(page.home) }
   claim Chip.write.calls.size <= Int(clears_root) + pages.size + aside.size + 1
   claim if succeeds {
     Chip.write.calls.size == Int(clears_root) + pages.size + aside.size + 1
@@ -153,7 +178,7 @@ fn Volume.replace_pages(
   claim every visit: Visit {
     spec has_all = visit.after.shown() == @contents(visit.before)
     spec has_none = visit.after.shown() == visit.before.shown()
-    if @is_open_on(visit.before) and visit.fits_writes() {
+    if @may_write_on(visit.before, spares + homes_of(aside)) and visit.fits_writes() {
       if succeeds { has_all } else { has_none or (fails Problem.unconfirmed and has_all) }
     }
   }
@@ -332,8 +357,7 @@ fn Volume.groups(self, patches: [Patch], spares: [u8]) -> List<Group> {
 
 // Gives each of these loaded pages a spare for its home, in memory only.
 fn Volume.move_pages(edit self, pages: [Size], spares: [u8]) -> List<Staged> {
-  proved require are_sound_homes(spares, @geometry)
-    and every spare in spares { not @homes.has(spare) }
+  proved require @are_spare(spares)
   claim result.size == pages.size <= spares.size
   claim every index, page in result {
     page.home == spares[index] and page.bytes.size == @geometry.page_size
@@ -359,6 +383,7 @@ fn Volume.move_pages(edit self, pages: [Size], spares: [u8]) -> List<Staged> {
 fn Volume.move_page(edit self, page: Size, home: u8) -> List<u8> {
   proved require root_pages <= home < @geometry.page_count and not @homes.has(home)
   claim result.size == @geometry.page_size
+  claim (old @drafts).get(page)?.wanted == result
   claim @geometry == old @geometry and @root.generation == old @root.generation
   claim page < @homes.size and @homes == (old @homes).with_item_at(page, home)
   claim every card: Image {

@@ -128,12 +128,35 @@ spec fn Volume.may_store(self, staged: [Staged], root: Root) -> Bool {
     and every page in staged { page.home >= root_pages and not @homes.has(page.home) }
 }
 
+// The volume's next root would follow this card's, whose own homes are none of these pages.
+spec fn Volume.may_write_on(self, card: Image, pages: [u8]) -> Bool {
+  @is_stored_in(card)
+    and card.root() is some(current)
+    and current.generation == @root.generation
+    and are_sound_homes(card.homes(current), @geometry)
+    and every page in pages { not card.homes(current).has(page) }
+}
+
+spec fn homes_of(staged: [Staged]) -> [u8] { staged.map(page => page.home) }
+
+// Each of these pages is on the card, is listed once, and is neither a root nor a home.
+spec fn Volume.are_spare(self, pages: [u8]) -> Bool {
+  are_sound_homes(pages, @geometry) and every page in pages { not @homes.has(page) }
+}
+
+// The load's pages are all spare, and it has each only once.
+spec fn Volume.can_lend_to(self, load: Load) -> Bool {
+  @are_spare(load.plan_homes)
+    and @are_spare(load.plan.borrowed)
+    and every home in load.plan_homes { not load.plan.borrowed.has(home) }
+}
+
 proof fn whole_root_shows_all(opened: Volume, moved: Volume, staged: [Staged], root: Root) {
   require opened.may_store(staged, root), moved.has_moved(opened, staged)
   require root.data_pages == moved.root.data_pages, root.map_homes == moved.root.map_homes
   require moved.is_described_by(root.patches, moved.homes.size)
   claim every visit: Visit {
-    if opened.is_open_on(visit.before)
+    if opened.may_write_on(visit.before, homes_of(staged))
         and keeps_the_rest(visit, staged, root)
         and has_stored(visit, staged, root) {
       visit.after.shown() == opened.contents(visit.before)
@@ -150,15 +173,20 @@ proof fn whole_root_shows_all(opened: Volume, moved: Volume, staged: [Staged], r
 proof fn torn_root_shows_none(opened: Volume, staged: [Staged], root: Root) {
   require opened.may_store(staged, root)
   claim every visit: Visit {
-    if opened.is_open_on(visit.before)
+    if opened.may_write_on(visit.before, homes_of(staged))
         and keeps_the_rest(visit, staged, root)
         and has_no_new_root(visit, root) {
       visit.after.shown() == visit.before.shown()
     }
   } by {
     // The other page has no root, or still has the one before, so the old root is current.
-    prove visit.after.root() == opened.root
-    image.only_the_root_and_homes_matter(visit.before, visit.after, opened.root)
+    prove visit.after.root() == visit.before.root()
+    if visit.before.root() is some(current) {
+      prove every index, page in staged { homes_of(staged)[index] == page.home }
+      prove every page in staged { not visit.before.homes(current).has(page.home) }
+      prove every home in visit.before.homes(current) { home == root.page() or visit.keeps(home) }
+      image.only_the_root_and_homes_matter(visit.before, visit.after, current)
+    }
   }
 }
 

@@ -19,6 +19,11 @@ fn Load.pages_done(self) -> Size { @plan.borrowed.size - @pages_left }
 
 // Reads the plan of the load that's under way, if there is one.
 pub fn Volume.read_load(self) -> Load? {
+  claim if succeeds and result is some(load) { @can_lend_to(load) }
+  claim if fails {
+    fails Problem.damaged or (fails Problem.pulled and Chip.read failed _)
+  }
+
   mark = try @root.mark
   var plan_homes = List<u8>(), pages = List<List<u8>>(), next: u8? = mark.plan_home
   while next is some(home) {
@@ -37,7 +42,14 @@ pub fn Volume.read_load(self) -> Load? {
   plan = plans.decode(pages, @geometry) else fail Problem.damaged
   if mark.pages_left > plan.borrowed.size { fail Problem.damaged }
   load = Load { plan, plan_homes, pages_left: mark.pages_left }
-  check_homes(@homes + load.pages(), @geometry)
+  in_use = @homes + load.pages()
+  check_homes(in_use, @geometry)
+  prove every index, home in @homes { in_use[index] == home }
+  prove every index, home in load.plan_homes { in_use[@homes.size + index] == home }
+  prove every index, home in load.plan.borrowed {
+    in_use[@homes.size + load.plan_homes.size + index] == home
+  }
+
   load
 }
 
@@ -50,6 +62,31 @@ pub fn Volume.tap_load(
   leave_spares: Size,
   allowance: Size,
 ) -> Step {
+  proved require wanted.geometry == @geometry and wanted.homes == @homes
+  claim every visit: Visit {
+    spec has_all = visit.after.shown() == wanted.contents(visit.before)
+    spec has_none = visit.after.shown() == visit.before.shown()
+    if @is_open_on(visit.before)
+        and visit.before.shown() == @contents(visit.before)
+        and wanted.is_open_on(visit.before)
+        and chip_holds(visit.before)
+        and visit.fits_writes() {
+      if succeeds {
+        if result.pages_left is none { has_all } else { has_none }
+      } else {
+        has_none or (fails Problem.unconfirmed and has_all)
+      }
+    }
+  }
+
+  claim Chip.write.calls.size <= allowance
+  claim if succeeds { result.writes == Chip.write.calls.size }
+  claim if fails and not (fails Problem.pulled or fails Problem.unconfirmed) {
+    Chip.write never called
+  }
+
+  proof image.kept_pages_show_the_same()
+
   // No other tap can change the load's own bytes, so these are the same pages on each of its taps.
   changed = wanted.changed_pages()
   contents = changed.map(page => wanted.draft(page).wanted)
@@ -85,6 +122,8 @@ fn Volume.changed_pages(self) -> List<Size> {
 
 // Chooses the spares for a new load, or refuses it.
 fn Volume.plan_load(self, label: Label, changed: [Size], leave_spares: Size) -> Load {
+  claim if succeeds { @can_lend_to(result) }
+
   if patch_room(@root.map_homes.size, @geometry.page_size, has_mark: true) is none {
     fail Problem.cannot_track_load
   }
@@ -115,6 +154,24 @@ fn Volume.advance_load(
   allowance: Size,
   writes_to_finish: Int,
 ) -> Step {
+  proved require @can_lend_to(load)
+  claim if succeeds { result.pages_left is some(pages) and pages < load.pages_left }
+  claim every visit: Visit {
+    if @is_open_on(visit.before)
+        and visit.before.shown() == @contents(visit.before)
+        and chip_holds(visit.before)
+        and visit.fits_writes() {
+      visit.after.shown() == visit.before.shown()
+    }
+  }
+
+  claim Chip.write.calls.size <= allowance
+  claim if succeeds { result.writes == Chip.write.calls.size }
+  claim if fails and not (fails Problem.pulled or fails Problem.unconfirmed) {
+    Chip.write never called
+  }
+
+  proof image.kept_pages_show_the_same()
   is_torn = @reread_slots().is_torn_after(@root)
   plan_pages = if @root.mark is none { load.plan.encode(load.plan_homes, @geometry) } else { [] }
 
@@ -136,12 +193,12 @@ fn Volume.advance_load(
     fail Problem.over_allowance(Shortage { needed, available: allowance })
   }
 
-  var aside = List<Staged>()
-  for index, bytes in take plan_pages { aside.push(Staged { home: load.plan_homes[index], bytes }) }
-  for index in load.pages_done()..load.pages_done() + count {
-    aside.push(Staged { home: load.plan.borrowed[index], bytes: contents[index] })
-  }
-
+  done = load.pages_done()
+  homes = load.plan_homes[..plan_pages.size] + load.plan.borrowed[done..done + count]
+  pages = plan_pages + contents[done..done + count]
+  aside = List.filled_by(homes.size, index => Staged { home: homes[index], bytes: pages[index] })
+  prove homes_of(aside) == homes
+  prove @are_spare(homes)
   pages_left = load.pages_left - count
   @root.mark = LoadMark { plan_home: load.plan_homes[0], pages_left: u8(pages_left) }
   staging.assign_spares(groups, copied, edit spares)
@@ -153,10 +210,37 @@ fn Volume.advance_load(
 // Commits the load. A page that an earlier tap wrote only needs its new home put in the map, and
 // any other is staged as it would be in an update.
 fn Volume.finish_load(take self, under_way: Load?, changed: [Size], allowance: Size) -> Outcome {
+  proved require if under_way is some(load) { @can_lend_to(load) }
+  claim every visit: Visit {
+    spec has_all = visit.after.shown() == @contents(visit.before)
+    spec has_none = visit.after.shown() == visit.before.shown()
+    if @is_open_on(visit.before) and chip_holds(visit.before) and visit.fits_writes() {
+      if succeeds { has_all } else { has_none or (fails Problem.unconfirmed and has_all) }
+    }
+  }
+
+  claim Chip.write.calls.size <= allowance
+  claim if succeeds { result.writes == Chip.write.calls.size }
+  claim if fails and not (fails Problem.pulled or fails Problem.unconfirmed) {
+    Chip.write never called
+  }
+
+  proof image.kept_pages_show_the_same()
   load = under_way else return @commit(allowance)
   is_torn = @reread_slots().is_torn_after(@root)
+  spec opened = self
   var in_use = @homes + load.plan_homes
   for index, page in changed[..load.pages_done()] {
+    invariant @geometry == opened.geometry and @root.generation == opened.root.generation
+    invariant every home in opened.homes { in_use.has(home) }
+    invariant every home in @homes { in_use.has(home) }
+    invariant every home in load.plan.borrowed[index..] { not @homes.has(home) }
+    invariant every card: Image {
+      if chip_holds(card) and opened.is_stored_in(card) {
+        @is_stored_in(card) and @contents(card) == opened.contents(card)
+      }
+    }
+
     // If the page is shared with another file, a tap may have changed that part since.
     home = load.plan.borrowed[index]
     if read_page(home, @geometry) == @draft(page).wanted {
@@ -174,6 +258,17 @@ fn Volume.finish_load(take self, under_way: Load?, changed: [Size], allowance: S
 // Ends any load, and returns how many writes that took. Without the mark, its pages are spare
 // again, so this works even if its plan is damaged.
 pub fn Volume.cancel_load(take self, allowance: Size) -> Size {
+  claim every visit: Visit {
+    if @is_open_on(visit.before)
+        and visit.before.shown() == @contents(visit.before)
+        and visit.fits_writes() {
+      visit.after.shown() == visit.before.shown()
+    }
+  }
+
+  claim Chip.write.calls.size <= min(1, allowance)
+
+  proof image.kept_pages_show_the_same()
   if @root.mark is none { return 0 }
   if allowance < 1 {
     fail Problem.over_allowance(Shortage { needed: 1, available: allowance })

@@ -230,6 +230,7 @@ fn Slots.current(self) -> Root? {
 
 fn check_homes(homes: [u8], geometry: Geometry) {
   claim succeeds == are_sound_homes(homes, geometry)
+  claim if fails { fails Problem.damaged }
 
   var is_taken = [false; 256]
   for done, home in homes {
