@@ -183,8 +183,6 @@ proof fn torn_root_shows_none(opened: Volume, staged: [Staged], root: Root) {
     prove visit.after.root() == visit.before.root()
     if visit.before.root() is some(current) {
       prove every index, page in staged { homes_of(staged)[index] == page.home }
-      prove every page in staged { not visit.before.homes(current).has(page.home) }
-      prove every home in visit.before.homes(current) { home == root.page() or visit.keeps(home) }
       image.only_the_root_and_homes_matter(visit.before, visit.after, current)
     }
   }

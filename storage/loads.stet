@@ -44,12 +44,7 @@ pub fn Volume.read_load(self) -> Load? {
   load = Load { plan, plan_homes, pages_left: mark.pages_left }
   in_use = @homes + load.pages()
   check_homes(in_use, @geometry)
-  prove every index, home in @homes { in_use[index] == home }
   prove every index, home in load.plan_homes { in_use[@homes.size + index] == home }
-  prove every index, home in load.plan.borrowed {
-    in_use[@homes.size + load.plan_homes.size + index] == home
-  }
-
   load
 }
 
@@ -231,7 +226,6 @@ fn Volume.finish_load(take self, under_way: Load?, changed: [Size], allowance: S
   spec opened = self
   var in_use = @homes + load.plan_homes
   for index, page in changed[..load.pages_done()] {
-    invariant @geometry == opened.geometry and @root.generation == opened.root.generation
     invariant every home in opened.homes { in_use.has(home) }
     invariant every home in @homes { in_use.has(home) }
     invariant every home in load.plan.borrowed[index..] { not @homes.has(home) }
