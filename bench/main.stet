@@ -2,7 +2,7 @@
 
 import random { Rng }
 
-import tapcard { File, Folder, Tap, counter, cyclic, fixed }
+import tapcard { File, Folder, NewFile, Tap, counter, cyclic, fixed }
 import tapcard/chip { Chip, Geometry }
 import tapcard/simulated { Card }
 
@@ -45,11 +45,42 @@ fn measure(load: Load, geometry: Geometry, taps: Size) {
   }
 
   micros = (Clock.monotonic() - start).micros()
-  costs = [(card.writes - writes, "writes"), (card.reads - reads, "reads"), (micros, "us")].map(
+  report(
+    "{card.memory.size / 1024} KB, {load}",
+    card.writes - writes,
+    card.reads - reads,
+    micros,
+    taps,
+  )
+}
+
+// Loads that many fixed files, each with these records, and with that many writes in a tap.
+fn measure_load(files: Size, records: tapcard.Records, geometry: Geometry, allowance: Size) {
+  var card = Card.new(geometry), rng = random.new(1), taps = 1
+  layout = List.filled_by(files, index => fixed("{index}", records.count, records.size))
+  _ = with Chip = edit card { tapcard.format([Folder { name: "crew", files: layout }], 0) }
+  contents = layout.map(file => NewFile {
+    path: "crew/{file.name}",
+    records: List.filled_by(records.count, _ => rng.bytes(records.size)),
+  })
+
+  (reads, writes) = (card.reads, card.writes)
+  start = Clock.monotonic()
+  with Chip = edit card {
+    while tapcard.load(allowance, 1, contents).progress != :done { taps += 1 }
+  }
+
+  micros = (Clock.monotonic() - start).micros()
+  title = "{card.memory.size / 1024} KB, a load of {files} x {records.count} records in {taps} taps"
+  report(title, card.writes - writes, card.reads - reads, micros, taps)
+}
+
+fn report(title: Str, writes: Int, reads: Int, micros: Int, taps: Size) {
+  costs = [(writes, "writes"), (reads, "reads"), (micros, "us")].map(
     ((total, unit)) => "{(F64(total) / F64(taps)).to_fixed(2)} {unit}"
   )
 
-  Console.print("{card.memory.size / 1024} KB, {load}: {costs.join(", ")} a tap")
+  Console.print("{title}: {costs.join(", ")} a tap")
 }
 
 fn main() {
@@ -60,4 +91,12 @@ fn main() {
   largest = Geometry { page_size: 256, page_count: 256 }
   measure(:one_large_record, largest, 200)
   measure(:many_counters, largest, 200)
+  measure_load(
+    1,
+    tapcard.Records { count: 62, size: 16 },
+    Geometry { page_size: 32, page_count: 128 },
+    6,
+  )
+  measure_load(1, tapcard.Records { count: 31_744, size: 1 }, largest, 6)
+  measure_load(5000, tapcard.Records { count: 1, size: 2 }, largest, 6)
 }

@@ -459,3 +459,33 @@ test "loads are told apart even if each record ends in its own CRC" with Chip = 
   _ = tapcard.load(6, 7, first)
   expect tapcard.load(6, 7, second) fails :another_load(7)
 }
+
+test "the largest card takes a load of half of its pages" {
+  folders = [Folder { name: "a", files: [fixed("b", 124, 256), fixed("c", 1, 256)] }]
+  files = [NewFile { path: "a/b", records: List.filled_by(124, index => filled(256, index + 1)) }]
+  with Chip = formatted(folders, 256, 256) {
+    expect tapcard.load(6, 7, files, leave_spares: 3) fails :too_few_spare_pages(short)
+      and short == Shortage { needed: 128, available: 127 }
+
+    while tapcard.load(6, 7, files).progress != :done {}
+    expect tapcard.inspect(tap => tap.records("a/b")) == files[0].records
+  }
+}
+
+// It changes a page in each of five pages of the map, and the layout's least number is 2.
+test "a load keeps enough spares for the pages of the map that its last tap copies" {
+  folders = [Folder { name: "a", files: [fixed("b", 79, 16)] }]
+  records = List.filled_by(79, index => filled(16, Int(index % 16 < 3)))
+  files = [NewFile { path: "a/b", records }]
+  with Chip = formatted(folders, 108, 16) {
+    expect tapcard.load(7, 7, files) fails :too_few_spare_pages(Shortage {
+      needed: 22,
+      available: 21,
+    })
+  }
+
+  with Chip = formatted(folders, 109, 16) {
+    while tapcard.load(7, 7, files).progress != :done {}
+    expect tapcard.inspect(tap => tap.records("a/b")) == records
+  }
+}
