@@ -28,7 +28,7 @@ None.
 - Every call on a cyclic file whose stored position is out of range fails with `:damaged`, unless it's refused for its arguments. The other files still work.
 - A receipt says `:spare_pages` for a file if any page that the tap wrote for it was copied, even for a neighbor's sake.
 - A name is any text that isn't empty and has no slash. Names are compared byte for byte.
-- A tap that leaves every byte as it was writes nothing, and succeeds with an allowance of 0.
+- An update that leaves every byte as it was writes nothing, and succeeds with an allowance of 0.
 - A call on a tap that fails has changed nothing, so the caller may catch its problem and go on.
 - The first tap that needs spare pages after a torn commit record takes one more write, to clear that record.
 - If one update is committed inside another, the outer one is refused with `:card_changed`, even if it changes nothing.
@@ -39,6 +39,7 @@ None.
 - A layout that doesn't fit with its spare pages fails with `:card_too_small`, even if the card is already formatted or its pages are too small.
 - Erasing, and dropping a history's oldest record, don't scrub the old bytes from the card's pages.
 - Writes aren't spread for wear. Each commit page is written on every other tap that changes something.
+- A load's tap or a cancel that's committed inside an open tap changes the card under it, as an update would.
 - A load's files may come in any order, and it's still the same load.
 - A load with bad files or records is refused for those, even if another load is under way.
 - A first tap that can't finish the load is refused if the card can't keep track of one, then for spare pages, and only then for its allowance.
