@@ -1,7 +1,8 @@
 # Notes
 
 ## Open questions about the spec
-None.
+- **Should a wipe refuse a card that has no spare page at all?** Only an earlier version could format one. If a replaced record's bytes lie under a patch there, the only way to remove them is to write over a page that's in use, and a pull would then break rules 1 and 13. So that wipe fails with `:too_few_spare_pages`. Erasing the card first still works.
+- **What should a wipe do to a load that's under way?** The ticket doesn't say. It keeps the load, but clears any page that the load has written and that could hold a copy of a neighboring file's records. The load then writes those again. So a load that's wiped between every two of its taps needs a last tap that can write them all (README.md).
 
 ## Rules that must always hold
 1. A card that's pulled away at any moment shows all of that tap's changes or none.
@@ -15,6 +16,9 @@ None.
 9. A load's files all show their old contents until it finishes, and then all show exactly the new, however often the card is pulled.
 10. A load never loses or undoes what another tap did to the other files.
 11. A load's tap gets further, finishes, or is refused before anything is written. Once a load has begun, neither finishing nor cancelling it is refused for spare pages, and rule 7 still holds for the other files.
+12. When a wipe answers done, nothing of a replaced or dropped record can be read from the card's pages, even if a load is under way.
+13. A wipe leaves every file's contents as they were, however it's pulled, and doesn't end a load.
+14. A wipe's tap gets further, answers done, or is refused before anything is written. It never writes zeros over a page of zeros.
 
 ## Other rules
 - The folders are laid out once, when the card is formatted, and they don't nest.
@@ -37,7 +41,7 @@ None.
 - Formatting has no allowance, and refuses a card that's already formatted. If it's interrupted, the card is blank or complete.
 - The least number of spare pages has no exceptions, even for a small file that could get by with fewer. An append's pages are its record's and the one with its file's position, and a page that's both counts once.
 - A layout that doesn't fit with its spare pages fails with `:card_too_small`, even if the card is already formatted or its pages are too small.
-- Erasing, and dropping a history's oldest record, don't scrub the old bytes from the card's pages.
+- Erasing, replacing a record and dropping a history's oldest leave the old bytes in the card's pages, until a reader asks for a wipe.
 - Writes aren't spread for wear. Each commit page is written on every other tap that changes something.
 - A load's tap or a cancel that's committed inside an open tap changes the card under it, as an update would.
 - A load's files may come in any order, and it's still the same load.
@@ -47,3 +51,7 @@ None.
 - The spares that a reader asks a load to leave count only on the tap that begins it. They don't stop a load that finishes in one tap.
 - A write to a file that's being loaded is refused even if it would change nothing.
 - If the card's own record of a load is damaged, updates, loads and `load_status` may fail with `:damaged`, or the load may pass for another. Reading the files and cancelling still work.
+- A wipe keeps no record of its progress, so other taps may come between its own, and can give it more to do.
+- A wipe also clears the commit record before the current one, so it takes a write after any tap that changed something.
+- A wipe that moves a page changes the card under an open tap, as an update would. One that only writes zeros doesn't.
+- A wipe fails with `:damaged` on a card whose commit records, map, directory or load are damaged. Cancel the load or erase the card, and then wipe it.
