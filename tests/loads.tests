@@ -6,53 +6,9 @@ import tapcard {
   Folder, LoadReceipt, LoadStatus, NewFile, Problem, Shortage, counter, cyclic, fixed,
 }
 
-import ../chip { Chip, Geometry }
+import ../chip { Chip }
 import ../simulated { Card, Tear }
-
-fn filled(size: Size, value: Int) -> List<u8> { List.filled(size, u8.wrap(value)) }
-
-fn route(version: Int) -> List<NewFile> {
-  [
-    NewFile { path: "route/name", records: [filled(32, version)] },
-    NewFile {
-      path: "route/stops",
-      records: List.filled_by(60, stop => filled(16, version + stop)),
-    },
-  ]
-}
-
-fn crew_folders() -> List<Folder> {
-  [
-    Folder { name: "route", files: [fixed("name", 1, 32), fixed("stops", 60, 16)] },
-    Folder {
-      name: "crew",
-      files: [cyclic("checks", 30, 20), cyclic("log", 80, 8), counter("trips")],
-    },
-  ]
-}
-
-fn formatted(folders: [Folder], page_count: Size, page_size: Size = 32) -> Card {
-  var card = Card.new(Geometry { page_size, page_count })
-  _ = with Chip = edit card { tapcard.format(folders, 0) }
-  card
-}
-
-// Writes the files in one ordinary update.
-fn update_to(files: [NewFile]) -> Size {
-  receipt = tapcard.update(99, (edit tap) => {
-    for file in files {
-      for index, record in file.records { tap.write(file.path, index, record) }
-    }
-  })
-
-  receipt.writes
-}
-
-fn crew_card() -> Card {
-  var card = formatted(crew_folders(), 128)
-  _ = with Chip = edit card { update_to(route(1)) }
-  card
-}
+import ./crew { crew_card, crew_folders, filled, formatted, route, tears, update_to }
 
 fn shown_route() -> List<NewFile> {
   tapcard.inspect(tap => {
@@ -308,15 +264,6 @@ test "300 loads, a third of them cancelled, give all of their spares back" with 
 
   expect update_to(route(151)) == 34 and shown_route() == route(151)
 }
-
-const tears: List<Tear> = [
-  :old_bytes,
-  :new_bytes,
-  :first_bytes(9),
-  :erased,
-  :mixed_bits(1),
-  :noise(1),
-]
 
 // Returns the card as it's left by a pull during that call of the load's next tap, or none if the
 // tap has fewer calls.
