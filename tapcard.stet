@@ -4,7 +4,7 @@
 
 pub module
 
-part loads
+part loads, wipes
 
 import fnv
 

@@ -1,0 +1,11 @@
+// Clears what's left of old records from the card's pages.
+
+part of tapcard
+
+pub data WipeReceipt { writes: Size, is_done: Bool }
+
+// Makes one tap of a wipe, in at most `allowance` page writes. Call it until it's done.
+pub fn wipe(allowance: Size) -> WipeReceipt fails Problem uses Chip {
+  sweep = volumes.wipe_blank(allowance)
+  WipeReceipt { writes: sweep.writes, is_done: sweep.is_done }
+}
