@@ -16,7 +16,7 @@ import ./files/ring { Ring }
 import ./problem
 import ./storage/image { Image, Visit, chip_holds }
 import ./storage/plan { Label }
-import ./storage/volume as volumes { Volume }
+import ./storage/volume as volumes { Sweep, Volume }
 
 pub type Records = directory.Records
 
@@ -65,7 +65,8 @@ pub fn format(folders: [Folder], spare_pages: Size) -> Space fails Problem uses 
   Space { file_bytes: files.file_bytes, overhead_bytes, spare_pages: spares }
 }
 
-// Makes the card blank, so that it can be formatted again. It doesn't scrub the old records' bytes.
+// Makes the card blank, so that it can be formatted again. The old records' bytes stay until a
+// `wipe`.
 pub fn erase() fails Problem uses Chip { volumes.erase() }
 
 // The card's files, during one tap. A call that fails leaves the tap as it was.

@@ -6,6 +6,8 @@ pub data WipeReceipt { writes: Size, is_done: Bool }
 
 // Makes one tap of a wipe, in at most `allowance` page writes. Call it until it's done.
 pub fn wipe(allowance: Size) -> WipeReceipt fails Problem uses Chip {
-  sweep = volumes.wipe_blank(allowance)
+  sweep = begin().wipe(allowance) catch :not_formatted { volumes.wipe_blank(allowance) }
   WipeReceipt { writes: sweep.writes, is_done: sweep.is_done }
 }
+
+fn Tap.wipe(take self, allowance: Size) -> Sweep { (take @volume).wipe(allowance) }

@@ -10,10 +10,22 @@ pub data Sweep { writes: Size, is_done: Bool }
 // Makes one tap of a wipe on a card that has no volume.
 pub fn wipe_blank(allowance: Size) -> Sweep {
   geometry = Chip.describe()
-  if not read_slots(geometry).is_unformatted() { fail Problem.already_formatted }
+  if not read_slots(geometry).is_unformatted() { fail Problem.card_changed }
 
   // The roots come first, since a torn one may name any of the other pages.
   sweep(List.filled_by(geometry.page_count, page => u8(page)), allowance, geometry)
+}
+
+// Makes one tap of a wipe.
+pub fn Volume.wipe(take self, allowance: Size) -> Sweep {
+  kept = if @read_load() is some(load) { load.pages() } else { [] }
+  sweep(@unused_pages(kept), allowance, @geometry)
+}
+
+// Returns the pages that a wipe leaves as zeros. The other root comes first, since it may be a torn
+// one that names some of the spares.
+fn Volume.unused_pages(self, kept: [u8]) -> List<u8> {
+  [u8(@root.next_page())] + spare_pages(@homes + kept, @geometry)
 }
 
 // Makes these pages zeros, in order, as far as the allowance goes.
