@@ -77,6 +77,7 @@ pub unique type Tap {
   volume: Volume,
   pub readonly folders: List<Folder>,
   places: Map<Text, Place>,
+  directory_start: Size,
   written: List<Written> = [],
   being_loaded: Set<Text> = Set(),  // The files that `write` refuses.
 }
@@ -195,7 +196,7 @@ fn begin() -> Tap {
     fail Problem.damaged
   }
 
-  Tap { volume, folders, places: files.places }
+  Tap { volume, folders, places: files.places, directory_start: start }
 }
 
 fn Tap.place(self, path: Str) -> Place { @places.get(path) else fail Problem.no_such_file(path) }

@@ -10,4 +10,8 @@ pub fn wipe(allowance: Size) -> WipeReceipt fails Problem uses Chip {
   WipeReceipt { writes: sweep.writes, is_done: sweep.is_done }
 }
 
-fn Tap.wipe(take self, allowance: Size) -> Sweep { (take @volume).wipe(allowance) }
+fn Tap.wipe(take self, allowance: Size) -> Sweep {
+  // Counters and positions come before the directory, and their earlier values can stay.
+  directory_start = @directory_start
+  (take @volume).wipe(directory_start, allowance)
+}

@@ -1,5 +1,9 @@
 // Clears the bytes that a card holds and no longer shows.
 //
+// Old bytes are in three places: in spare pages, in the other root's patches, and in a page's home
+// beneath the current root's patches. The first two are written over with zeros. A home can't be,
+// since that write could tear, so its page is first moved to a spare by an ordinary commit.
+//
 // A wipe keeps no record of its own. Each tap reads the card to see what's left to do.
 
 part of volume
@@ -16,16 +20,75 @@ pub fn wipe_blank(allowance: Size) -> Sweep {
   sweep(List.filled_by(geometry.page_count, page => u8(page)), allowance, geometry)
 }
 
-// Makes one tap of a wipe.
-pub fn Volume.wipe(take self, allowance: Size) -> Sweep {
+// Makes one tap of a wipe. Earlier values of the volume's bytes before `start` may stay.
+pub fn Volume.wipe(take self, start: Size, allowance: Size) -> Sweep {
+  is_torn = @reread_slots().is_torn_after(@root)
   kept = if @read_load() is some(load) { load.pages() } else { [] }
-  sweep(@unused_pages(kept), allowance, @geometry)
+  stale = stale_pages(@root, start, @geometry)
+  if stale.is_empty() {
+    return sweep(@unused_pages(@root, kept), allowance, @geometry)
+  }
+
+  spares = spare_pages(@homes + kept, @geometry)
+  if spares.is_empty() {
+    fail Problem.too_few_spare_pages(Shortage { needed: 1, available: 0 })
+  }
+
+  count = min(min(stale.size, spares.size), allowance - 1 - Int(is_torn))
+  if count > 0 {
+    return @move_and_sweep(stale[..count], spares, kept, is_torn, start, allowance)
+  }
+
+  // It has too few writes to move a page, but may still have some to clear.
+  writes = sweep(@unused_pages(@root, kept), allowance, @geometry).writes
+  if writes == 0 {
+    fail Problem.over_allowance(Shortage { needed: writes_for(1, is_torn), available: allowance })
+  }
+
+  Sweep { writes, is_done: false }
 }
 
-// Returns the pages that a wipe leaves as zeros. The other root comes first, since it may be a torn
-// one that names some of the spares.
-fn Volume.unused_pages(self, kept: [u8]) -> List<u8> {
-  [u8(@root.next_page())] + spare_pages(@homes + kept, @geometry)
+// Returns the data pages whose homes hold an old byte beneath a patch, at `start` or later.
+fn stale_pages(root: Root, start: Size, geometry: Geometry) -> List<Size> {
+  var pages = List<Size>()
+  for patch in root.patches {
+    at = Int(patch.page) * geometry.page_size + patch.offset
+    if patch.page < root.data_pages and at >= start { _ = pages.push_unique(patch.page) }
+  }
+
+  pages
+}
+
+// Moves these patched pages to spares, and sweeps with the allowance that's left. Each gives up at
+// least one patch and takes at most one in the map, so the root has room with no map page copied.
+fn Volume.move_and_sweep(
+  take self,
+  pages: [Size],
+  spares: [u8],
+  kept: [u8],
+  is_torn: Bool,
+  start: Size,
+  allowance: Size,
+) -> Sweep {
+  @load_pages(pages)
+
+  // A page of zeros that moves to a wiped spare is already there.
+  staged = @move_pages(pages, spares).filter(page => read_page(page.home, @geometry) != page.bytes)
+  root = @next_root()
+  writes = Int(is_torn) + staged.size + 1
+  (dirty, is_all) = find_dirty(@unused_pages(root, kept), allowance - writes, @geometry)
+  store(staged, root, is_torn, @geometry)
+  for page in dirty { write_page(page, blank_page(@geometry)) }
+  Sweep {
+    writes: writes + dirty.size,
+    is_done: is_all and stale_pages(root, start, @geometry).is_empty(),
+  }
+}
+
+// Returns the pages that a wipe leaves as zeros under this root. The other root comes first, since
+// it may be a torn one that names some of the spares.
+fn Volume.unused_pages(self, root: Root, kept: [u8]) -> List<u8> {
+  [u8(root.next_page())] + spare_pages(@homes + kept, @geometry)
 }
 
 // Makes these pages zeros, in order, as far as the allowance goes.

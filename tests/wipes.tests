@@ -4,7 +4,8 @@ import tapcard { Shortage, WipeReceipt }
 
 import ../chip { Chip, Geometry }
 import ../simulated { Card }
-import ./crew { crew_card, crew_folders, filled, route, update_to }
+import ./crew { crew_card, crew_folders, filled, formatted, route, update_to }
+import ./earlier { earlier_card }
 
 // Returns what every file shows, or none if the card isn't formatted.
 fn all_files(card: Card) -> (List<List<List<u8>>>, Int)? {
@@ -81,4 +82,111 @@ test "a route that was replaced is wiped in a few brief taps" {
   _ = with Chip = edit card { update_to(route(101)) }
   expect has_old_stops(card)
   expect wipe_fully(edit card, 6) == 9 and not has_old_stops(card)
+}
+
+fn stop_3(card: Card) -> List<u8> {
+  with Chip = copy card { tapcard.inspect(tap => tap.record("route/stops", 3)) }
+}
+
+// The old code's last digits are left in a page that's in use, beneath the commit record's patches.
+fn with_patched_code(take card: Card) -> Card {
+  _ = write_stop(edit card, "gate code 491736")
+  expect write_stop(edit card, "gate code 491000") == 1 and card.memory.contains("491736")
+  card
+}
+
+test "a code that was changed in one write is wiped too" {
+  var card = with_patched_code(crew_card())
+  _ = wipe_fully(edit card, each(2, 3, 4))
+  expect not card.memory.contains("491736") and stop_3(card) == "gate code 491000".bytes
+}
+
+test "one tap can move a page and clear its old home" {
+  var card = with_patched_code(crew_card())
+  expect wipe_fully(edit card, 99) == 1 and not card.memory.contains("491736")
+}
+
+test "an allowance of 1 clears the spares, and is only refused when a page has to move" {
+  var card = with_patched_code(crew_card())
+
+  // These are the earlier commit record and 21 spares. The other 30 are zeros from the empty route.
+  for _ in 0..22 {
+    expect tap_wipe(edit card, 1) == WipeReceipt { writes: 1, is_done: false }
+  }
+
+  writes = card.writes
+  allowance = each(0, 1)
+  expect tap_wipe(edit card, allowance) fails :over_allowance(short)
+    and short == Shortage { needed: 2, available: allowance }
+
+  expect card.writes == writes and wipe_fully(edit card, 2) == 2
+}
+
+fn append_check(edit card: Card, number: Int, allowance: Size) {
+  _ = with Chip = edit card {
+    tapcard.update(allowance, (edit tap) => tap.append("crew/checks", filled(20, 200 + number)))
+  }
+}
+
+test "a dropped check is wiped from the smallest card, which then takes another" {
+  expect formatted(crew_folders(), 80) fails :card_too_small(_)
+  var card = formatted(crew_folders(), 81)
+  for number in 1..=31 { append_check(edit card, number, 99) }
+  _ = wipe_fully(edit card, 4)
+  expect not card.memory.contains(filled(5, 201))
+
+  append_check(edit card, 32, 8)
+  checks = with Chip = edit card { tapcard.inspect(tap => tap.records("crew/checks")) }
+  expect checks == List.filled_by(30, index => filled(20, 203 + index))
+}
+
+fn most_in_a_page(card: Card, value: u8) -> Int {
+  pages = card.memory.chunks(card.geometry.page_size)
+  pages.map(page => page.count(byte => byte == value)).max() else panic("a card has pages")
+}
+
+test "a record that only ever rode in the commit record is wiped" {
+  var card = formatted(crew_folders(), 16, 256)
+  _ = with Chip = edit card { update_to(route(1)) }
+  for value in [238, 0] { expect write_stop(edit card, filled(16, value)) == 1 }
+  expect most_in_a_page(card, 238) >= 16
+  _ = wipe_fully(edit card, 4)
+  expect most_in_a_page(card, 238) <= 5
+}
+
+test "a page of zeros is neither cleared nor written to a wiped spare" {
+  var card = formatted(crew_folders(), 128)
+  _ = wipe_fully(edit card, 99)
+
+  // The first page leaves a home of zeros, and the second is itself zeros.
+  for value in [7, 0] {
+    expect write_stop(edit card, [u8(value)] + filled(15, 0)) == 1
+    expect tap_wipe(edit card, 99) == WipeReceipt { writes: 3, is_done: true }
+  }
+}
+
+test "a count stays in the commit record, where the next trip takes one write" {
+  var card = crew_card()
+  _ = wipe_fully(edit card, 99)
+  for _ in 0..3 {
+    _ = with Chip = edit card { tapcard.update(1, (edit tap) => tap.add("crew/trips", 1)) }
+    expect tap_wipe(edit card, 99) == WipeReceipt { writes: 1, is_done: true }
+  }
+}
+
+test "an earlier card with one spare page is wiped" {
+  var card = with_patched_code(earlier_card(crew_folders(), 32, 1))
+  _ = wipe_fully(edit card, 4)
+  expect not card.memory.contains("491736")
+}
+
+test "an earlier card with no spare page is refused once a record's page has to move" {
+  var card = earlier_card(crew_folders(), 32, 0)
+  _ = with Chip = edit card { tapcard.update(1, (edit tap) => tap.add("crew/trips", 1)) }
+  expect wipe_fully(edit card, 4) == 1
+
+  _ = write_stop(edit card, [u8(7)] + filled(15, 0))
+  writes = card.writes
+  expect tap_wipe(edit card, 99) fails :too_few_spare_pages(Shortage { needed: 1, available: 0 })
+  expect card.writes == writes
 }
