@@ -117,6 +117,28 @@ fn fixed_paths(folders: [Folder]) -> List<Text> {
   })
 }
 
+// Returns the data pages that hold any of these fixed files, in order.
+fn Tap.pages_of(self, paths: [Text]) -> List<FilePage> {
+  page_size = @volume.geometry.page_size
+  var own_bytes = List.filled(@volume.size() / page_size, 0)
+  for path in paths {
+    :fixed(area) = @places[path] else panic("a load's files are fixed")
+    end = area.start + area.records.total_size()
+    for page in area.start / page_size..end.ceil_div(page_size) {
+      own_bytes[page] += min(end, (page + 1) * page_size) - max(area.start, page * page_size)
+    }
+  }
+
+  var pages = List<FilePage>()
+  for number, bytes in own_bytes {
+    if bytes > 0 {
+      pages.push(FilePage { number, is_shared: bytes < page_size })
+    }
+  }
+
+  pages
+}
+
 // These files have their new records, and no other has changed.
 spec fn Tap.has_replaced(self, earlier: Tap, card: Image, files: [NewFile]) -> Bool {
   @is_on(card)

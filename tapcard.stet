@@ -16,7 +16,7 @@ import ./files/ring { Ring }
 import ./problem
 import ./storage/image { Image, Visit, chip_holds }
 import ./storage/plan { Label }
-import ./storage/volume as volumes { Sweep, Volume }
+import ./storage/volume as volumes { FilePage, Sweep, Volume }
 
 pub type Records = directory.Records
 

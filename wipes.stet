@@ -11,7 +11,9 @@ pub fn wipe(allowance: Size) -> WipeReceipt fails Problem uses Chip {
 }
 
 fn Tap.wipe(take self, allowance: Size) -> Sweep {
+  load_pages = @pages_of(@load_status()?.files else [])
+
   // Counters and positions come before the directory, and their earlier values can stay.
   directory_start = @directory_start
-  (take @volume).wipe(directory_start, allowance)
+  (take @volume).wipe(directory_start, load_pages, allowance)
 }

@@ -12,10 +12,20 @@ pub data Load { plan: Plan, plan_homes: List<u8>, pages_left: Size }
 // What a tap of a load did. `pages_left` is none once it has finished.
 pub data Step { writes: Size, pages_left: Size? }
 
+// A data page that holds some of a load's files. It's shared if it holds anything else too.
+pub data FilePage { number: Size, is_shared: Bool }
+
 // The card pages that no other tap may use.
 fn Load.pages(self) -> List<u8> { @plan_homes + @plan.borrowed }
 
 fn Load.pages_done(self) -> Size { @plan.borrowed.size - @pages_left }
+
+// Returns whether the borrowed page at this index may be for a shared page. The plan doesn't say
+// which of its files' pages the load leaves as they are, so any of those may have come earlier.
+fn Load.may_be_shared(self, index: Size, file_pages: [FilePage]) -> Bool {
+  unchanged = file_pages.size - @plan.borrowed.size
+  file_pages[index..=index + unchanged].any(page => page.is_shared)
+}
 
 // Reads the plan of the load that's under way, if there is one.
 pub fn Volume.read_load(self) -> Load? {

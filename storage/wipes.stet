@@ -21,15 +21,17 @@ pub fn wipe_blank(allowance: Size) -> Sweep {
 }
 
 // Makes one tap of a wipe. Earlier values of the volume's bytes before `start` may stay.
-pub fn Volume.wipe(take self, start: Size, allowance: Size) -> Sweep {
+// `file_pages` are those of the load that's under way, if there is one.
+pub fn Volume.wipe(take self, start: Size, file_pages: [FilePage], allowance: Size) -> Sweep {
   is_torn = @reread_slots().is_torn_after(@root)
-  kept = if @read_load() is some(load) { load.pages() } else { [] }
+  load = @read_load()
+  kept = load?.pages_to_keep(file_pages) else []
   stale = stale_pages(@root, start, @geometry)
   if stale.is_empty() {
     return sweep(@unused_pages(@root, kept), allowance, @geometry)
   }
 
-  spares = spare_pages(@homes + kept, @geometry)
+  spares = spare_pages(@homes + (load?.pages() else []), @geometry)
   if spares.is_empty() {
     fail Problem.too_few_spare_pages(Shortage { needed: 1, available: 0 })
   }
@@ -46,6 +48,20 @@ pub fn Volume.wipe(take self, start: Size, allowance: Size) -> Sweep {
   }
 
   Sweep { writes, is_done: false }
+}
+
+// Returns the plan's pages, and the borrowed ones that can only hold the load's own records. Those
+// that it hasn't filled hold whatever they did as spares. One for a shared page has a copy of a
+// neighbor's records, or anything at all if a last tap found it out of date, reused it and was
+// pulled. So comparing it with the neighbor wouldn't do.
+fn Load.pages_to_keep(self, file_pages: [FilePage]) -> List<u8> {
+  if file_pages.size < @plan.borrowed.size { fail Problem.damaged }
+  var kept = copy @plan_homes
+  for index, home in @plan.borrowed[..@pages_done()] {
+    if not @may_be_shared(index, file_pages) { kept.push(home) }
+  }
+
+  kept
 }
 
 // Returns the data pages whose homes hold an old byte beneath a patch, at `start` or later.

@@ -55,15 +55,15 @@ pub fn perform(edit tap: Tap, edits: [Edit]) {
   }
 }
 
-fn contents_of(tap: Tap) -> List<Contents> {
-  tap.folders[0].files.map(file => {
-    path = "crew/{file.name}"
+pub fn contents_of(tap: Tap) -> List<Contents> {
+  tap.folders.flat_map(folder => folder.files.map(file => {
+    path = "{folder.name}/{file.name}"
     if file.kind is :counter {
       Contents.count(tap.count(path))
     } else {
       :records(tap.records(path))
     }
-  })
+  }))
 }
 
 pub fn shown(card: Card) -> List<Contents> {

@@ -1,17 +1,17 @@
 // Wipes old records off a crew's card.
 
-import tapcard { Shortage, WipeReceipt }
+import tapcard { Folder, LoadStatus, NewFile, Progress, Shortage, WipeReceipt, fixed }
 
 import ../chip { Chip, Geometry }
 import ../simulated { Card }
 import ./crew { crew_card, crew_folders, filled, formatted, route, update_to }
 import ./earlier { earlier_card }
+import ./model { Contents, contents_of }
 
-// Returns what every file shows, or none if the card isn't formatted.
-fn all_files(card: Card) -> (List<List<List<u8>>>, Int)? {
-  paths = ["route/name", "route/stops", "crew/checks", "crew/log"]
+// Returns what every file shows and the load that's under way, or none if the card isn't formatted.
+fn shown(card: Card) -> (List<Contents>, LoadStatus?)? {
   with Chip = copy card {
-    tapcard.inspect(tap => (paths.map(path => tap.records(path)), tap.count("crew/trips")))
+    (tapcard.inspect(tap => contents_of(tap)), tapcard.load_status())
   } catch :not_formatted {
     none
   }
@@ -22,7 +22,7 @@ fn tap_wipe(edit card: Card, allowance: Size) -> WipeReceipt {
   before = copy card
   receipt = with Chip = edit card { tapcard.wipe(allowance) }
   expect receipt.writes == card.writes - before.writes <= allowance
-  expect all_files(card) == all_files(before)
+  expect shown(card) == shown(before)
   receipt
 }
 
@@ -189,4 +189,67 @@ test "an earlier card with no spare page is refused once a record's page has to 
   writes = card.writes
   expect tap_wipe(edit card, 99) fails :too_few_spare_pages(Shortage { needed: 1, available: 0 })
   expect card.writes == writes
+}
+
+fn tap_load(edit card: Card, files: [NewFile], allowance: Size = 6) -> Progress {
+  with Chip = edit card { tapcard.load(allowance, 7, files).progress }
+}
+
+fn has_loaded(card: Card, files: [NewFile]) -> Bool {
+  with Chip = copy card {
+    tapcard.inspect(tap => files.all(file => tap.records(file.path) == file.records))
+  }
+}
+
+test "a wipe clears the pages that a load has borrowed and not filled, and costs it no tap" {
+  var card = crew_card()
+  _ = with Chip = edit card { update_to(route(101)) }
+  var left = List<Size>()
+  while tap_load(edit card, route(171)) is :pages_left(pages) {
+    expect has_old_stops(card) == left.is_empty()
+    _ = wipe_fully(edit card, 4)
+    expect not has_old_stops(card)
+    left.push(pages)
+  }
+
+  expect left == [27, 22, 17, 12, 7, 2] and has_loaded(card, route(171))
+}
+
+test "the pages of a load that was cancelled are wiped" {
+  var card = crew_card()
+  _ = tap_load(edit card, route(101))
+  _ = with Chip = edit card { tapcard.cancel_load(1) }
+  expect card.memory.contains(filled(16, 101))
+  _ = wipe_fully(edit card, 4)
+  expect not card.memory.contains(filled(16, 101))
+}
+
+// The code lies between the two routes, and shares a page with each.
+fn card_with_neighbors() -> Card {
+  files = [fixed("north", 25, 12), fixed("code", 1, 28), fixed("south", 25, 12)]
+  var card = formatted([Folder { name: "route", files }], 128)
+  write_code(edit card, 238)
+  card
+}
+
+fn write_code(edit card: Card, value: Int) {
+  _ = with Chip = edit card {
+    tapcard.update(99, (edit tap) => tap.write("route/code", 0, filled(28, value)))
+  }
+}
+
+// Returns new stops for both routes, apart from the `unchanged` first ones of each.
+fn both_routes(unchanged: Size) -> List<NewFile> {
+  records = List.filled_by(25, stop => filled(12, if stop < unchanged { 0 } else { 1 + stop }))
+  ["route/north", "route/south"].map(path => NewFile { path, records })
+}
+
+test "a wipe clears a load's copy of a neighboring record that was replaced since" {
+  var card = card_with_neighbors()
+  files = both_routes(each(0, 3, 12))
+  for _ in 0..each(1..6) { _ = tap_load(edit card, files, 4) }
+  write_code(edit card, 0)
+  _ = wipe_fully(edit card, 4)
+  expect not card.memory.contains(filled(4, 238))
+  expect tap_load(edit card, files, 99) == :done and has_loaded(card, files)
 }
