@@ -49,7 +49,8 @@ pub fn load(allowance: Size, id: u32, files: [NewFile], leave_spares: Size = 0) 
   tap.replace_files(files)
   label = label_for(id, files, tap.folders)
   min_spares = max(leave_spares, layout.least_spares(tap.places, opened.geometry.page_size))
-  step = opened.tap_load(take tap.volume, label, min_spares, allowance)
+  file_pages = tap.pages_of(files.map(file => file.path))
+  step = opened.tap_load(take tap.volume, label, file_pages, min_spares, allowance)
   LoadReceipt {
     writes: step.writes,
     progress: if step.pages_left is some(pages) { :pages_left(pages) } else { :done },

@@ -64,6 +64,7 @@ pub fn Volume.tap_load(
   take self,
   take wanted: Volume,
   label: Label,
+  file_pages: [FilePage],
   leave_spares: Size,
   allowance: Size,
 ) -> Step {
@@ -107,6 +108,13 @@ pub fn Volume.tap_load(
 
     // A load that has its spares only ever lacks the writes to finish.
     :over_allowance(to_finish) = problem else fail problem
+    wiped = if load.pages_left == 0 {
+      @wiped_pages(load, changed, contents, file_pages)
+    } else {
+      []
+    }
+
+    if not wiped.is_empty() { return @refill_load(wiped, allowance, to_finish.needed) }
     return @advance_load(load, contents, allowance, to_finish.needed)
   }
 
@@ -210,6 +218,41 @@ fn Volume.advance_load(
   @load_pages(copied)
   @replace_pages(copied, spares, aside, is_torn)
   Step { writes: overhead + count, pages_left }
+}
+
+// Returns the pages that a wipe has taken for shared ones and cleared, with what they should hold.
+// Those that really are shared are left to the last tap, since they may go out of date again.
+fn Volume.wiped_pages(
+  self,
+  load: Load,
+  changed: [Size],
+  contents: [List<u8>],
+  file_pages: [FilePage],
+) -> List<Staged> {
+  var wiped = List<Staged>()
+  for index, home in load.plan.borrowed {
+    is_shared = file_pages.any(page => page.number == changed[index] and page.is_shared)
+    if is_shared or not load.may_be_shared(index, file_pages) { continue }
+    if read_page(home, @geometry) != contents[index] {
+      wiped.push(Staged { home, bytes: contents[index] })
+    }
+  }
+
+  wiped
+}
+
+// Writes as many of a load's `wiped` pages again as the allowance has room for.
+fn Volume.refill_load(take self, wiped: [Staged], allowance: Size, writes_to_finish: Int) -> Step {
+  is_torn = @reread_slots().is_torn_after(@root)
+  overhead = Int(is_torn) + 1
+  count = min(wiped.size, allowance - overhead)
+  if count < 1 {
+    needed = min(overhead + 1, writes_to_finish)
+    fail Problem.over_allowance(Shortage { needed, available: allowance })
+  }
+
+  @replace_pages([], [], wiped[..count], is_torn)
+  Step { writes: overhead + count, pages_left: 0 }
 }
 
 // Commits the load. A page that an earlier tap wrote only needs its new home put in the map, and

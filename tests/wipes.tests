@@ -253,3 +253,18 @@ test "a wipe clears a load's copy of a neighboring record that was replaced sinc
   expect not card.memory.contains(filled(4, 238))
   expect tap_load(edit card, files, 99) == :done and has_loaded(card, files)
 }
+
+// The wipe can't tell which of these pages are the shared ones, so it clears nearly all of them.
+test "a load writes the pages that a wipe cleared again, within its usual allowance" {
+  var card = card_with_neighbors()
+  files = both_routes(12)
+  while tap_load(edit card, files, 3) != :pages_left(0) {}
+  _ = wipe_fully(edit card, 4)
+
+  writes = card.writes
+  expect tap_load(edit card, files, 1) fails :over_allowance(Shortage { needed: 2, available: 1 })
+  expect card.writes == writes
+  expect tap_load(edit card, files) == :pages_left(0) and not has_loaded(card, files)
+  expect tap_load(edit card, files) == :pages_left(0)
+  expect tap_load(edit card, files) == :done and has_loaded(card, files)
+}
