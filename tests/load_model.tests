@@ -14,9 +14,16 @@ import ./model {
   Contents, Edit, after_step, first_contents, perform, random_edit, random_file, random_record,
   random_tear, shown,
 }
+import ./wipe_model { wipe_once }
 
 // A card, and what each of its files should hold.
-type Trial { files: List<File>, layout: Layout, card: Card, model: List<Contents> }
+type Trial {
+  files: List<File>,
+  layout: Layout,
+  card: Card,
+  model: List<Contents>,
+  refills: Size = 0,  // How many more taps the load may spend on pages that a wipe cleared.
+}
 
 // A load, and what README.md says that it takes.
 data Job { files: List<NewFile>, leave: Size, changed: Size, spares: Size, allowance: Size }
@@ -164,7 +171,14 @@ fn Trial.load_once(edit self, edit rng: Rng, job: Job) -> Bool {
 
   @card.present()
   if progress is :pages_left(pages) {
-    expect pages < (left else job.changed) and pages_left(@card) == pages
+    if left == 0 and @refills > 0 {
+      expect pages == 0
+      @refills -= 1
+    } else {
+      expect pages < (left else job.changed)
+    }
+
+    expect pages_left(@card) == pages
     expect job.spares <= @spares() and shown(@card) == @model
     expect not is_accepted_as_update(before, job, allowance)
     return true
@@ -242,6 +256,38 @@ test "loads agree with the model, and take the spares and the writes that README
       if rng.chance(0.02) {
         _ = with Chip = edit trial.card { tapcard.cancel_load(1) }
         expect pages_left(trial.card) is none and shown(trial.card) == trial.model
+      }
+    }
+  }
+}
+
+// Returns the pages that will hold the load's new records and nothing else.
+fn Trial.own_pages(self, job: Job) -> List<List<u8>> {
+  var own: List<u8?> = List.filled(@layout.pages * @card.geometry.page_size, none)
+  for file in job.files {
+    :fixed(area) = @layout.places[file.path] else panic("a load's files are fixed")
+    for at, byte in file.records.join([]) { own[area.start + at] = byte }
+  }
+
+  pages = own.chunks(@card.geometry.page_size).map(page => page.filter_map(byte => byte))
+  pages.filter(page => page.size == @card.geometry.page_size)
+}
+
+test "a wipe during a load leaves only the load's own records, and the load still finishes" (
+  seed: u64,
+) {
+  set_time_limit(120s)
+  var rng = random.new(seed)
+  var trial = Trial.new(edit rng)
+  for _ in 0..2 {
+    job = trial.random_job(edit rng)
+    own_pages = trial.own_pages(job)
+    while trial.load_once(edit rng, job) {
+      for _ in 0..rng.below(3) { trial.other_tap(edit rng, job) }
+      if rng.chance(0.2) {
+        prepared = if pages_left(trial.card) is none { [] } else { own_pages }
+        while not wipe_once(edit trial.card, edit rng, prepared) and rng.chance(0.95) {}
+        trial.refills = job.changed
       }
     }
   }

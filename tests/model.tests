@@ -124,7 +124,7 @@ pub fn random_tear(edit rng: Rng) -> Tear {
 
 // Returns the smallest card that holds the files and a few spare pages. If those are too few for
 // `format`, it's a card from before they were refused.
-fn random_card(edit rng: Rng, files: List<File>) -> Card {
+pub fn random_card(edit rng: Rng, files: List<File>) -> Card {
   page_size = 16 << [0, 0, 1, 1, 2, 2, 3, 4][rng.below(8)]
   folders: List<Folder> = [Folder { name: "crew", files }]
   spare_pages = 2 + rng.below(8)
@@ -227,7 +227,7 @@ test "a tap reads its own changes to one file, and no change to any other" (seed
 }
 
 // Makes a few taps, some of which are pulled or refused.
-fn random_taps(edit card: Card, edit rng: Rng, files: [File]) {
+pub fn random_taps(edit card: Card, edit rng: Rng, files: [File]) {
   for _ in 0..rng.below(6) {
     edits = List.filled_by(1 + rng.below(4), _ => random_edit(edit rng, files))
     if rng.chance(0.3) { card.pull_after(8 + rng.below(12), random_tear(edit rng)) }
