@@ -89,6 +89,8 @@ pub fn load_status() -> LoadStatus? fails Problem uses Chip {
 }
 
 fn Tap.load_status(self) -> LoadStatus? {
+  claim if fails { fails Problem.damaged or fails Problem.pulled }
+
   under_way = try @volume.read_load()
   label = under_way.plan.label
   paths = fixed_paths(@folders)

@@ -16,7 +16,7 @@ import ./files/ring { Ring }
 import ./problem
 import ./storage/image { Image, Visit, chip_holds }
 import ./storage/plan { Label }
-import ./storage/volume as volumes { FilePage, Sweep, Volume }
+import ./storage/volume as volumes { FilePage, Volume }
 
 pub type Records = directory.Records
 
@@ -171,12 +171,19 @@ fn begin() -> Tap {
     if succeeds and chip_holds(card) { result.is_on(card) and card.shown() == result.bytes(card) }
   }
 
+  claim every card: Image {
+    if succeeds and chip_holds(card) { result.directory_start == u16_at(result.bytes(card), 0) }
+  }
+
   // Only a failed read stops it on a card that has files.
   claim every card: Image {
     if fails and chip_holds(card) and card.shown() is some(bytes) {
       Chip.read failed _ or contents.places_in(bytes, card.geometry.page_size) is none
     }
   }
+
+  claim Chip.write never called
+  claim never fails Problem.over_allowance(_)
 
   volume = volumes.open()
   if volume.size() < layout.header_size { fail Problem.damaged }

@@ -2,18 +2,40 @@
 
 part of tapcard
 
-pub data WipeReceipt { writes: Size, is_done: Bool }
+pub type WipeReceipt = volumes.WipeReceipt
 
 // Makes one tap of a wipe, in at most `allowance` page writes. Call it until it's done.
 pub fn wipe(allowance: Size) -> WipeReceipt fails Problem uses Chip {
-  sweep = begin().wipe(allowance) catch :not_formatted { volumes.wipe_blank(allowance) }
-  WipeReceipt { writes: sweep.writes, is_done: sweep.is_done }
-}
+  // The card shows what it did before, wherever it's pulled. Once the wipe is done, it holds
+  // nothing else from the directory on, which is where all of the records are.
+  claim every visit: Visit {
+    spec directory_start = u16_at(visit.before.shown() else [], 0)
+    if chip_holds(visit.before) and visit.fits_writes() {
+      visit.after.shown() == visit.before.shown()
+        and if succeeds and result.is_done { visit.after.is_wiped(directory_start) }
+    }
+  }
 
-fn Tap.wipe(take self, allowance: Size) -> Sweep {
-  load_pages = @pages_of(@load_status()?.files else [])
+  // Otherwise a real card could break `chip_holds`, and the claim above would say nothing.
+  claim before Chip.read(_, _) { Chip.write never called }
+
+  // It never goes over the allowance, it reports what it wrote, and a refusal writes nothing.
+  claim Chip.write.calls.size <= allowance
+  claim if succeeds {
+    result.writes == Chip.write.calls.size and (result.is_done or result.writes > 0)
+  }
+
+  claim if fails and not (fails Problem.pulled or fails Problem.unconfirmed) {
+    Chip.write never called
+  }
+
+  // Three writes are always enough to get further.
+  claim if allowance >= 3 { never fails Problem.over_allowance(_) }
+
+  proof image.kept_pages_show_the_same()
+  tap = begin() catch :not_formatted { return volumes.wipe_blank(allowance) }
+  load_pages = tap.pages_of(tap.load_status()?.files else [])
 
   // Counters and positions come before the directory, and their earlier values can stay.
-  directory_start = @directory_start
-  (take @volume).wipe(directory_start, load_pages, allowance)
+  (take tap.volume).wipe(tap.directory_start, load_pages, allowance)
 }

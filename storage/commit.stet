@@ -229,6 +229,18 @@ fn store(staged: [Staged], root: Root, clears_root: Bool, geometry: Geometry) {
     prove has_no_new_root(visit, root) or visit.after.pages[root.page()] == root.encode(geometry)
   }
 
+  // This says the same of each page alone, for a caller that goes on to write others.
+  claim every visit: Visit {
+    every page in 0..geometry.page_count {
+      if succeeds
+          and visit.before.geometry == geometry
+          and visit.after.has_no_blank_root()
+          and visit.page_fits(page, Chip.write.calls) {
+        is_committed(visit, page, staged, root)
+      }
+    }
+  }
+
   root_bytes = root.encode(geometry)
   if clears_root { write_page(root.page(), blank_page(geometry)) }
   for done, page in staged {
@@ -364,11 +376,20 @@ fn Volume.move_pages(edit self, pages: [Size], spares: [u8]) -> List<Staged> {
   }
 
   claim @has_moved(old self, result)
+  claim @root.mark == old @root.mark
+  claim if are_distinct(pages) {
+    every page in result { @homes.has(page.home) }
+  }
 
   var staged = List<Staged>()
   for index, page in pages {
     invariant staged.size == index <= spares.size
     invariant every spare in spares[index..] { not @homes.has(spare) }
+
+    invariant @root.mark == old @root.mark
+    invariant if are_distinct(pages) {
+      every earlier in 0..index { @homes.get(pages[earlier]) == spares[earlier] }
+    }
 
     // Moving a page changes where its bytes are, and never what they are.
     invariant @has_moved(old self, staged)
@@ -385,6 +406,7 @@ fn Volume.move_page(edit self, page: Size, home: u8) -> List<u8> {
   claim result.size == @geometry.page_size
   claim (old @drafts).get(page)?.wanted == result
   claim @geometry == old @geometry and @root.generation == old @root.generation
+  claim @root.mark == old @root.mark
   claim page < @homes.size and @homes == (old @homes).with_item_at(page, home)
   claim every card: Image {
     if (old self).is_stored_in(card) and card.pages.get(home) == result {
@@ -407,14 +429,24 @@ fn Volume.move_page(edit self, page: Size, home: u8) -> List<u8> {
 
 fn spare_pages(homes: [u8], geometry: Geometry) -> List<u8> {
   claim are_sound_homes(result, geometry) and every spare in result { not homes.has(spare) }
+  claim every page in root_pages..geometry.page_count {
+    result.has(u8(page)) or homes.has(u8(page))
+  }
 
   var is_home = [false; 256]
-  for home in homes { is_home[home] = true }
+  for done, home in homes {
+    invariant every page in 0..256 { is_home[page] == homes[..done].has(u8(page)) }
+
+    is_home[home] = true
+  }
 
   var spares = List<u8>()
   for page in root_pages..geometry.page_count {
     invariant are_sound_homes(spares, geometry)
       and every spare in spares { spare < page and not homes.has(spare) }
+    invariant every earlier in root_pages..page {
+      spares.has(u8(earlier)) or homes.has(u8(earlier))
+    }
 
     if not is_home[page] { spares.push(u8(page)) }
   }

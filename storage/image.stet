@@ -81,6 +81,43 @@ pub spec fn Image.shown(self) -> [u8]? {
   @contents(root)
 }
 
+pub spec fn Image.is_zeros(self, page: Int) -> Bool {
+  every offset in 0..@geometry.page_size { @byte(page, offset) == 0 }
+}
+
+// Every page is zeros, apart from the roots and the homes that this one names.
+pub spec fn Image.has_blank_spares(self, root: Root) -> Bool {
+  every page in root_pages..@pages.size { @is_zeros(page) or @homes(root).has(u8(page)) }
+}
+
+// From `start` on, the data pages' homes hold just the bytes that the card shows.
+pub spec fn Image.hides_nothing(self, root: Root, start: Int) -> Bool {
+  size = @geometry.page_size
+  every at in 0..root.data_pages * size {
+    at < start or @byte(@home(root, at / size), at % size) == @contents(root)[at]
+  }
+}
+
+// The card holds nothing that it doesn't show, apart from earlier values of the bytes before
+// `start`. During a load, this says nothing of the spares, since the load has borrowed some.
+pub spec fn Image.is_wiped(self, start: Int) -> Bool {
+  root = @root() else return every page in 0..@pages.size { @is_zeros(page) }
+  @hides_nothing(root, start)
+    and @is_zeros(root.next_page())
+    and (root.mark is not none or @has_blank_spares(root))
+}
+
+// This card, with the other's bytes in these pages.
+pub spec fn Image.with_pages_of(self, other: Image, pages: [u8]) -> Image {
+  if other.geometry != @geometry { return self }
+  Image {
+    geometry: @geometry,
+    pages: range_list(0, @pages.size).map(page => {
+      if pages.has(u8(page)) { other.pages[page] } else { @pages[page] }
+    }),
+  }
+}
+
 // The two cards hold the same in each of these pages.
 pub spec fn Image.agrees_with(self, other: Image, pages: [u8]) -> Bool {
   @geometry == other.geometry and every page in pages { @pages.get(page) == other.pages.get(page) }
@@ -89,7 +126,7 @@ pub spec fn Image.agrees_with(self, other: Image, pages: [u8]) -> Bool {
 // A card shows the same for as long as it keeps its current root, and the homes that that names.
 pub proof fn only_the_root_and_homes_matter(before: Image, after: Image, root: Root) {
   require before.root() == root, after.root() == root, after.agrees_with(before, before.homes(root))
-  claim after.shown() == before.shown()
+  claim after.shown() == before.shown() and after.homes(root) == before.homes(root)
 
   prove every index, home in root.map_homes { before.homes(root)[root.data_pages + index] == home }
   prove after.homes(root) == before.homes(root)

@@ -30,6 +30,7 @@ fn Load.may_be_shared(self, index: Size, file_pages: [FilePage]) -> Bool {
 // Reads the plan of the load that's under way, if there is one.
 pub fn Volume.read_load(self) -> Load? {
   claim if succeeds and result is some(load) { @can_lend_to(load) }
+  claim if succeeds { (result is none) == (@root.mark is none) }
   claim if fails {
     fails Problem.damaged or (fails Problem.pulled and Chip.read failed _)
   }
@@ -229,8 +230,15 @@ fn Volume.wiped_pages(
   contents: [List<u8>],
   file_pages: [FilePage],
 ) -> List<Staged> {
+  proved require @can_lend_to(load)
+  claim if succeeds { @are_spare(homes_of(result)) }
+  claim if fails { fails Problem.pulled }
+
   var wiped = List<Staged>()
   for index, home in load.plan.borrowed {
+    invariant @are_spare(homes_of(wiped))
+    invariant every page in wiped { load.plan.borrowed[..index].has(page.home) }
+
     is_shared = file_pages.any(page => page.number == changed[index] and page.is_shared)
     if is_shared or not load.may_be_shared(index, file_pages) { continue }
     if read_page(home, @geometry) != contents[index] {
@@ -243,6 +251,24 @@ fn Volume.wiped_pages(
 
 // Writes as many of a load's `wiped` pages again as the allowance has room for.
 fn Volume.refill_load(take self, wiped: [Staged], allowance: Size, writes_to_finish: Int) -> Step {
+  proved require @are_spare(homes_of(wiped))
+  claim if succeeds { result.pages_left == 0 }
+  claim every visit: Visit {
+    if @is_open_on(visit.before)
+        and visit.before.shown() == @contents(visit.before)
+        and chip_holds(visit.before)
+        and visit.fits_writes() {
+      visit.after.shown() == visit.before.shown()
+    }
+  }
+
+  claim Chip.write.calls.size <= allowance
+  claim if succeeds { result.writes == Chip.write.calls.size }
+  claim if fails and not (fails Problem.pulled or fails Problem.unconfirmed) {
+    Chip.write never called
+  }
+
+  proof image.kept_pages_show_the_same()
   is_torn = @reread_slots().is_torn_after(@root)
   overhead = Int(is_torn) + 1
   count = min(wiped.size, allowance - overhead)
