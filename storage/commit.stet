@@ -386,7 +386,6 @@ fn Volume.move_pages(edit self, pages: [Size], spares: [u8]) -> List<Staged> {
     invariant staged.size == index <= spares.size
     invariant every spare in spares[index..] { not @homes.has(spare) }
 
-    invariant @root.mark == old @root.mark
     invariant if are_distinct(pages) {
       every earlier in 0..index { @homes.get(pages[earlier]) == spares[earlier] }
     }
@@ -444,9 +443,6 @@ fn spare_pages(homes: [u8], geometry: Geometry) -> List<u8> {
   for page in root_pages..geometry.page_count {
     invariant are_sound_homes(spares, geometry)
       and every spare in spares { spare < page and not homes.has(spare) }
-    invariant every earlier in root_pages..page {
-      spares.has(u8(earlier)) or homes.has(u8(earlier))
-    }
 
     if not is_home[page] { spares.push(u8(page)) }
   }

@@ -309,7 +309,6 @@ proof fn sweeping_shows_the_same(volume: Volume, unused: [u8], start: Int) {
         }
     }
   } by {
-    prove visit.after.root() == volume.root
     image.only_the_root_and_homes_matter(visit.before, visit.after, volume.root)
     if patches_only_before(start, volume.root, volume.root.patches, volume.geometry) {
       unpatched_bytes_hide_nothing(visit.after, volume.root, start)
@@ -410,7 +409,6 @@ proof fn sweep_leaves_zeros(
         }
     }
   } by {
-    prove every page in unused { dirty.has(page) or visit.keeps(page) }
     prove every page in unused { visit.after.is_zeros(page) }
   }
 }

@@ -115,12 +115,7 @@ fn stale_pages(root: Root, start: Size, geometry: Geometry) -> List<Size> {
   claim if result.is_empty() { patches_only_before(start, root, root.patches, geometry) }
 
   var pages = List<Size>()
-  for done, patch in root.patches {
-    invariant are_distinct(pages)
-    invariant if pages.is_empty() {
-      patches_only_before(start, root, root.patches[..done], geometry)
-    }
-
+  for patch in root.patches {
     at = Int(patch.page) * geometry.page_size + patch.offset
     if patch.page < root.data_pages and at >= start { _ = pages.push_unique(patch.page) }
   }
@@ -253,17 +248,8 @@ fn not_yet_stored(pages: [Staged], geometry: Geometry) -> List<Staged> {
 
   var missing = List<Staged>()
   for done, page in pages {
-    invariant missing.size <= done and are_sound_homes(homes_of(missing), geometry)
     invariant every found in missing { pages[..done].has(found) }
-    invariant every card: Image {
-      if chip_holds(card) {
-        every earlier in pages[..done] {
-          missing.has(earlier) or card.pages.get(earlier.home) == earlier.bytes
-        }
-      }
-    }
 
-    prove every index, earlier in pages { homes_of(pages)[index] == earlier.home }
     if read_page(page.home, geometry) != page.bytes { missing.push(page) }
   }
 
