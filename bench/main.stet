@@ -75,6 +75,27 @@ fn measure_load(files: Size, records: tapcard.Records, geometry: Geometry, allow
   report(title, card.writes - writes, card.reads - reads, micros, taps)
 }
 
+// Fills a file with random records twice, and wipes the first ones with that many writes in a tap.
+fn measure_wipe(size: tapcard.RecordSize, geometry: Geometry, allowance: Size) {
+  var card = Card.new(geometry), rng = random.new(1), taps = 1
+  with Chip = edit card {
+    _ = tapcard.format([Folder { name: "crew", files: [fixed("all", 1, size)] }], 0)
+    for _ in 0..2 {
+      _ = tapcard.update(256, (edit tap) => tap.write("crew/all", 0, rng.bytes(size)))
+    }
+  }
+
+  (reads, writes) = (card.reads, card.writes)
+  start = Clock.monotonic()
+  with Chip = edit card {
+    while not tapcard.wipe(allowance).is_done { taps += 1 }
+  }
+
+  micros = (Clock.monotonic() - start).micros()
+  title = "{card.memory.size / 1024} KB, a wipe of {size} bytes in {taps} taps"
+  report(title, card.writes - writes, card.reads - reads, micros, taps)
+}
+
 fn report(title: Str, writes: Int, reads: Int, micros: Int, taps: Size) {
   costs = [(writes, "writes"), (reads, "reads"), (micros, "us")].map(
     ((total, unit)) => "{(F64(total) / F64(taps)).to_fixed(2)} {unit}"
@@ -99,4 +120,5 @@ fn main() {
   )
   measure_load(1, tapcard.Records { count: 31_744, size: 1 }, largest, 6)
   measure_load(5000, tapcard.Records { count: 1, size: 2 }, largest, 6)
+  measure_wipe(large_record, largest, 6)
 }

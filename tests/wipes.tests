@@ -268,3 +268,30 @@ test "a load writes the pages that a wipe cleared again, within its usual allowa
   expect tap_load(edit card, files) == :pages_left(0)
   expect tap_load(edit card, files) == :done and has_loaded(card, files)
 }
+
+// The commit record has room for 82 patches, and each is for a page of its own.
+test "the largest card is wiped with its least spare pages and a full commit record" {
+  set_time_limit(120s)
+  var card = formatted([Folder { name: "route", files: [fixed("stops", 250, 256)] }], 256, 256)
+
+  // The last of these copies the map too, which leaves the commit record empty.
+  for stop in 0..83 {
+    _ = with Chip = edit card {
+      tapcard.update(
+        2 + Int(stop == 82),
+        (edit tap) => tap.write("route/stops", stop, filled(256, 238)),
+      )
+    }
+  }
+
+  _ = with Chip = edit card {
+    tapcard.update(1, (edit tap) => {
+      for stop in 0..82 { tap.write("route/stops", stop, [u8(1)] + filled(255, 238)) }
+    })
+  }
+
+  // Only the last stop is left as it was.
+  (allowance, taps) = each((4, 42), (256, 41))
+  expect wipe_fully(edit card, allowance) == taps
+  expect card.memory.chunks(256).list().count(page => page == filled(256, 238)) == 1
+}
