@@ -53,5 +53,6 @@
 - If the card's own record of a load is damaged, updates, loads and `load_status` may fail with `:damaged`, or the load may pass for another. Reading the files and cancelling still work.
 - A wipe keeps no record of its progress, so other taps may come between its own, and can give it more to do.
 - A wipe also clears the commit record before the current one, so it takes a write after any tap that changed something.
+- A load's tap that only writes pages again after a wipe answers 0 pages left, however many of those remain.
 - A wipe that moves a page changes the card under an open tap, as an update would. One that only writes zeros doesn't.
 - A wipe fails with `:damaged` on a card whose commit records, map, directory or load are damaged. Cancel the load or erase the card, and then wipe it.
