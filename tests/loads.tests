@@ -377,10 +377,21 @@ test "a load whose plan is damaged can be cancelled, and its card can still be r
   with Chip = with_damage(card_under_way(), 1, [7, 0, 0, 0], at, u8(value)) {
     expect tapcard.load_status() fails :damaged
     expect check_and_trip(1) fails :damaged
+    expect tapcard.wipe(99) fails :damaged
     expect tap_load() fails problem
       and problem == if at == 25 { Problem.another_load(7) } else { :damaged }
     expect shown_route() == route(1) and tapcard.cancel_load(1) == 1
     check_and_trip(1)
+    expect tapcard.wipe(99).is_done
+  }
+}
+
+// The plan is left naming only the route's name, which is one page.
+test "a load that has borrowed more pages than its files have isn't wiped" {
+  with Chip = with_damage(card_under_way(), 1, [7, 0, 0, 0], 25, 1) {
+    writes = Chip.writes
+    expect tapcard.wipe(99) fails :damaged
+    expect Chip.writes == writes
   }
 }
 

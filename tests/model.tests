@@ -317,6 +317,7 @@ test "a card with damaged bytes never causes a panic" (seed: u64) {
     edits = List.filled_by(3, _ => random_edit(edit rng, files))
 
     var damaged = Card.from_memory(card.geometry, memory) else panic("the size is the same")
+    _ = with Chip = copy damaged { tapcard.wipe(9) } catch _ {}
     _ = with Chip = edit damaged {
       tapcard.update(9, (edit tap) => {
         if not tap.folders.is_empty() { _ = contents_of(tap) }
