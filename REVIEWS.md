@@ -27,3 +27,33 @@ Two bugs, neither of which loses data on an undamaged card that's read with its 
 - Each history was run again with other values for every byte that ended up replaced or dropped, and the two wiped cards were compared byte for byte. About 44,000 had a load under way. All matched but five, whose runs had parted at a load's tap, as they can when a page happens to hold the wanted bytes in only one. The comparison caught a leak that was planted in a copy of the code.
 - Odd names, an empty folder, an empty layout, records that are copies of the card's own pages, the extremes of `add` and of an allowance, a wipe inside an update, and one bad read at each of a wipe's first eight.
 - README.md's first example from a new project, and the benchmark. Its slowest tap took about 6 ms.
+
+## 2027-01-09, a second look
+This looked where the review above didn't: damage outside the commit records, readers other than the simulated card, other page sizes, earlier versions, and one call inside another. It found two bugs, each a new case of one above. On an undamaged card that's used as README.md says, it found no lost data and no wrong answer.
+
+### Bugs
+1. **A wipe answers done on a card whose map or load is damaged. It then destroys current records, or leaves old ones.**
+   - Input for the map: on the crew's card, flip the bit of value 32 in memory byte 3468, and call `wipe(99)`.
+   - Input for a load: on the crew's card, call `update_to(route(101))`, and make three taps of `load(6, 7, [route(101)[0], route(181)[1]])`. Flip the bit of value 16 in memory byte 2486, which is in the load's plan, and call `wipe(999)`.
+   - Right answer: `:damaged`, with nothing written, by NOTES.md's last line. Rule 12 also says that a wipe that's done leaves no replaced record. NOTES.md says too that decaying pages aren't covered, so the owner may prefer to change that last line.
+   - What it did with the map: it answered `{ writes: 21, is_done: true }`, and zeroed the only copy of stops 6 and 7. Stop 6 read as bytes of 255 before and after, with no failure, but until the wipe both were still in the pages to be recovered. In all, 65 single wrong bits let a wipe do such harm to that card.
+   - What it did with the load: it answered done, and stops 30 and 31 of route 1, which had been replaced, were still in the memory. 20 single wrong bits do that.
+2. **Counting a trip can take 40 writes on a card with larger pages.** This is minor, since it stays within its allowance.
+   - Input: format 256 pages of 256 bytes with `fixed("s", 128, 256)` and a counter. In 80 updates of 1 write each, set the first byte of records 0 to 79 to 1. Then add 1 to the counter, with an allowance of 99.
+   - Right answer: "only a few pages, however long the card has been in use", by NOTES.md's rule 5.
+   - What it did: 40 writes, and 1 for each later trip. A 4 KB card of 64-byte pages took 8, after 16 such edits to `fixed("s", 32, 64)`.
+
+### Known gaps that could hurt a user, for the owner to decide
+- **Copying between two cards can silently spoil the target.** Open an update on the crew's card. Inside it, under a `with Chip` for a card that has route 101, call `tap.write` on stop 3. The update succeeded, and stop 2, which nobody wrote, became the other card's stop 2. Copying all 60 stops that way succeeded with 0 writes, and copied nothing. It's the same when the two cards' commit records differ. README.md says to finish reading one card first, but not that the mistake goes unreported.
+- **A reader that's reached over a socket can't provide `Chip`.** Its operations aren't declared as ones that wait, so a provider that calls `net.Conn.add`, `io.File.read_at` or `io.File.sync` doesn't compile. One that keeps to blocking calls, `read_exact` and `write_at`, worked and was released. README.md only says "For a real card, provide the three operations".
+- **One wrong bit in the current commit record can show one file's bytes in another.** On the crew's card, write stop 3 as bytes of 200, and then of 201. Write the name as bytes of 77, after `pull_after(12, :new_bytes)`, which fails with `:pulled`. Then flip the lowest bit of memory byte 63. Stops 2 and 3 both read as bytes of 77, with no failure. NOTES.md says only that the commit before comes back.
+- **With pages of 16 bytes, a counter never comes back to one write once the layout fills more than 96.** 1,000 trips took 1,006 writes at 96 pages, and 3,000 at 97. The crew's layout is past that, and a check with a trip averaged up to 5.7 writes, against 2.7 on pages of 32. README.md gives the limits of 112 and 144 pages, but not this one.
+- **One pulled tap at a reader from before loads can stop a loading card from counting trips.** After three taps of a load of route 101, the package as of 1d47ba9 logged a check and a trip, and was pulled during a write. Updates and `load_status` then failed with `:damaged`. When it wasn't pulled, the load was silently dropped. README.md warns against such readers, but not that everyday taps may fail afterward.
+
+### What else was tried, and held
+- 300,000 random histories of 80 steps, from a separate project, on every page size and on 4 to 256 pages. They mixed formats, erases and new layouts with updates, loads, cancels and wipes, and had about 4 million pulled writes, often one after another. The files always agreed with a plain model.
+- In those, about 3.5 million calls of every kind were made inside an open update. The outer one never returned a wrong record or committed over a change.
+- Each of about 2.9 million refusals for the allowance was tried again with `needed` and with one less, and `needed` was always the least. About 1,000 updates were then refused for spare pages. A larger allowance never turned a success into a refusal.
+- 2,000 cards were passed between today's package and those of d3242ce, 1d47ba9 and b980f1c, with pulls, wipes, and finished or cancelled loads. Every one kept the right stops.
+- Every single wrong bit outside the commit records, with and without a load, followed by loads, an update, a cancel and a wipe. None caused a panic.
+- The demo, and a card whose directory has a name of 30,000 bytes and 3,400 files. A tap on that took about 40 ms.
