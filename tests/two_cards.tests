@@ -1,10 +1,13 @@
 // Edits a tap while another card is the one at the reader.
 
-import tapcard { Folder, Tap, counter }
+import random { Rng }
+
+import tapcard { File, Folder, Problem, Tap, counter }
 
 import ../chip { Chip, Geometry }
 import ../simulated { Card }
 import ./crew { crew_card, crew_folders, filled, formatted, route, update_to }
+import ./model { Edit, random_card, random_edit, random_file, random_taps }
 
 // Until it counts a trip, this has the very same commit records as the crew's card.
 fn second_card(trips: Size) -> Card {
@@ -85,4 +88,78 @@ test "a card of another size isn't read as if it were this one" with Chip = crew
   expect tapcard.inspect(tap => {
     with Chip = copy other { tap.record("route/stops", 3) }
   }) fails :card_changed
+}
+
+// Returns the same card at a later time, an unrelated one, or one that has the very same commit
+// records and differs in a few bytes or in many.
+fn random_other(edit rng: Rng, card: Card, files: [File]) -> Card {
+  if rng.chance(0.4) {
+    var other = if rng.chance(0.5) { copy card } else { random_card(edit rng, copy files) }
+    random_taps(edit other, edit rng, files)
+    return other
+  }
+
+  var memory = copy card.memory
+  chance_of_change = [0.01, 0.1, 1.0][rng.below(3)]
+  for at in 2 * card.geometry.page_size..memory.size {
+    if rng.chance(chance_of_change) { memory[at] = u8(rng.below(256)) }
+  }
+
+  Card.from_memory(card.geometry, memory) else panic("the size is the same")
+}
+
+fn make(edit tap: Tap, change: Edit) {
+  path = "crew/{change.file}"
+  match change.step {
+    :write(index, record) => tap.write(path, index, record)
+    :append(record) => tap.append(path, record)
+    :add(amount) => tap.add(path, amount)
+  }
+}
+
+// Opens an update on the card, and makes each edit with the card that's beside it at the reader.
+// Returns the update's problem, if it had one. A caller that's `lenient` skips an edit that the
+// file's own state refuses.
+fn update_from(edit card: Card, edits: [(Edit, Card)], is_lenient: Bool) -> Problem? {
+  _ = with Chip = edit card {
+    tapcard.update(99, (edit tap) => {
+      for (change, at_reader) in edits {
+        with Chip = copy at_reader { make(edit tap, change) } catch problem {
+          if not (is_lenient and problem is :count_out_of_range(_) | :damaged) { fail problem }
+        }
+      }
+    })
+  } catch problem {
+    return problem
+  }
+
+  none
+}
+
+test "whichever cards its edits read, an update does just what it would alone, or says so" (
+  seed: u64,
+) {
+  set_time_limit(120s)
+  var rng = random.new(seed)
+  files = List.filled_by(1 + rng.below(6), index => random_file(edit rng, "{index}"))
+  var card = random_card(edit rng, files)
+  for _ in 0..10 {
+    random_taps(edit card, edit rng, files)
+    edits = List.filled_by(1 + rng.below(4), _ => {
+      at_reader = if rng.chance(0.5) { copy card } else { random_other(edit rng, card, files) }
+      (random_edit(edit rng, files), at_reader)
+    })
+
+    is_lenient = rng.chance(0.5)
+    var alone = copy card, mixed = copy card
+    expected = update_from(edit alone, edits.map(((change, _)) => (change, card)), is_lenient)
+    expect expected != :card_changed
+
+    problem = update_from(edit mixed, edits, is_lenient)
+    if problem == :card_changed {
+      expect mixed.writes == card.writes
+    } else {
+      expect problem == expected and mixed.writes == alone.writes and mixed.memory == alone.memory
+    }
+  }
 }
