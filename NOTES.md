@@ -19,6 +19,7 @@
 12. When a wipe answers done, nothing of a replaced or dropped record can be read from the card's pages, even if a load is under way.
 13. A wipe leaves every file's contents as they were, however it's pulled, and doesn't end a load.
 14. A wipe's tap gets further, answers done, or is refused before anything is written. It never writes zeros over a page of zeros.
+15. An edit that reads another card never spoils the target, and is never silently lost.
 
 ## Other rules
 - The folders are laid out once, when the card is formatted, and they don't nest.
@@ -37,7 +38,9 @@
 - The first tap that needs spare pages after a torn commit record takes one more write, to clear that record.
 - If one update is committed inside another, the outer one is refused with `:card_changed`, even if it changes nothing.
 - Once another update has been committed, an open tap's `record`, `records`, `record_count` and `count` fail with `:card_changed`. An `inspect` that reads nothing more still succeeds.
-- Both of those miss a change that leaves the very same commit record, as a multiple of 256 inner updates, an erase and a format, or another card with a like history can. The tap may then read wrong bytes, mix two records or write to the wrong file. Catching those isn't worth a new format or more reads.
+- Both of those miss a change that leaves the very same commit record, as a multiple of 256 inner updates, an erase and a format, or another card with a like history can. The tap may then read wrong bytes or write to the wrong file, or to such a card if it's still at the reader for the commit. Catching those isn't worth a new format or more reads.
+- An edit that read another card may itself succeed. Its update then fails with `:card_changed`, unless the pages that it read are the same on both cards. That takes the place of a refusal that those pages could have caused, but not of a pull or of the caller's own failure.
+- A call that has to read a card of another geometry than its tap's fails with `:card_changed`.
 - Formatting has no allowance, and refuses a card that's already formatted. If it's interrupted, the card is blank or complete.
 - The least number of spare pages has no exceptions, even for a small file that could get by with fewer. An append's pages are its record's and the one with its file's position, and a page that's both counts once.
 - A layout that doesn't fit with its spare pages fails with `:card_too_small`, even if the card is already formatted or its pages are too small.

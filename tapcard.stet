@@ -72,7 +72,7 @@ pub fn erase() fails Problem uses Chip { volumes.erase() }
 // The card's files, during one tap. A call that fails leaves the tap as it was.
 //
 // A call checks that the card hasn't changed before it reports anything that it read there, even as
-// a refusal. An edit that succeeds reports nothing, and leaves that check to the commit.
+// a refusal. An edit that succeeds reports nothing, and leaves that check to `update`.
 pub unique type Tap {
   volume: Volume,
   pub readonly folders: List<Folder>,
@@ -144,7 +144,18 @@ pub fn update<E>(allowance: Size, change: fn(edit Tap) fails E | Problem) -> Rec
 
   var tap = begin()
   if tap.load_status() is some(status) { tap.being_loaded = Set.of(status.files) }
-  change(edit tap)
+
+  // An edit reads whichever card is nearest to it, which needn't be this one. So the pages that the
+  // edits read are checked before they're committed, or given as the reason for a refusal.
+  change(edit tap) catch Problem(problem) {
+    if problem is :count_out_of_range(_) | :no_such_record(_, _) | :damaged {
+      tap.volume.check_drafts()
+    }
+
+    fail problem
+  }
+
+  tap.volume.check_drafts()
   page_size = tap.volume.geometry.page_size
   outcome = (take tap.volume).commit(allowance)
   Receipt {

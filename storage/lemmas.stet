@@ -18,6 +18,12 @@ spec fn Volume.has_written(self, earlier: Volume, start: Int, bytes: [u8]) -> Bo
     }
 }
 
+// If the bytes' pages were all loaded, then writing to the drafts has written to the volume.
+proof fn drafts_hold_the_write(now: Volume, loaded: Volume, start: Size, bytes: [u8], card: Image) {
+  require now.has_written(loaded, start, bytes), loaded.has_loaded(start, bytes.size)
+  claim now.contents(card) == overwritten(loaded.contents(card), start, bytes)
+}
+
 // Loading a page changes none of the volume's bytes.
 proof fn loading_keeps_bytes(now: Volume, earlier: Volume, card: Image) {
   require now.only_loaded_since(earlier), now.has_read_from(card)

@@ -255,7 +255,33 @@ pub fn Volume.check_is_current(self) {
     }
   }
 
+  @check_geometry()
   _ = @reread_slots()
+}
+
+// A card of another size can't even be asked for this one's pages.
+fn Volume.check_geometry(self) {
+  if Chip.describe() != @geometry { fail Problem.card_changed }
+}
+
+// Fails unless each data page in memory is as its home holds it on this card. Comparing roots isn't
+// enough, since two cards can have the same ones.
+pub fn Volume.check_drafts(self) {
+  claim every card: Image {
+    spec are_from_card = every page, draft in @drafts {
+      page >= @root.data_pages or card.pages.get(@homes[page]) == draft.stored
+    }
+
+    if chip_holds(card) {
+      if succeeds { are_from_card } else { Chip.read failed _ or not are_from_card }
+    }
+  }
+
+  for page, draft in @drafts {
+    if page < @root.data_pages and read_page(@homes[page], @geometry) != draft.stored {
+      fail Problem.card_changed
+    }
+  }
 }
 
 fn Volume.reread_slots(self) -> Slots {
@@ -315,8 +341,11 @@ pub fn Volume.load(edit self, start: Size, size: Size) {
   }
 
   claim if succeeds { @has_loaded(start, size) }
-  claim if fails {
-    fails Problem.pulled and Chip.read failed _ and not (old self).has_loaded(start, size)
+  claim if fails { not (old self).has_loaded(start, size) }
+  claim every card: Image {
+    if fails and chip_holds(card) and card.geometry == @geometry {
+      fails Problem.pulled and Chip.read failed _
+    }
   }
 
   first_page = @first_page(start)
@@ -332,6 +361,7 @@ pub fn Volume.load(edit self, start: Size, size: Size) {
 
     prove if (old @drafts).has(page) { @drafts.has(page) }
     prove if (old self).has_loaded(start, size) { (old @drafts).has(page) }
+    if not @drafts.has(page) { @check_geometry() }
     @load_page(page)
   }
 }
@@ -356,8 +386,11 @@ pub fn Volume.write(edit self, start: Size, bytes: [u8]) {
   }
 
   claim every page, _ in old @drafts { @drafts.has(page) }
-  claim if fails {
-    fails Problem.pulled and Chip.read failed _ and not (old self).has_loaded(start, bytes.size)
+  claim if fails { not (old self).has_loaded(start, bytes.size) }
+  claim every card: Image {
+    if fails and chip_holds(card) and card.geometry == @geometry {
+      fails Problem.pulled and Chip.read failed _
+    }
   }
 
   @load(start, bytes.size)
@@ -371,6 +404,12 @@ pub fn Volume.write(edit self, start: Size, bytes: [u8]) {
     part = bytes[done..].first_items(@geometry.page_size - offset)
     @draft(page).wanted[offset..offset + part.size].copy_from(part)
     done += part.size
+  }
+
+  prove every card: Image {
+    @contents(card) == overwritten(loaded.contents(card), start, bytes)
+  } by {
+    drafts_hold_the_write(self, loaded, start, bytes, card)
   }
 }
 
