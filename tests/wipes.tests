@@ -53,6 +53,49 @@ test "a card that was never formatted is wiped in one write for each page" {
   expect card.memory.all(byte => byte == 0)
 }
 
+fn with_flipped_bits(card: Card, bytes: [Size]) -> Card {
+  var memory = copy card.memory
+  for at in bytes { memory[at] ^= 1 }
+  Card.from_memory(card.geometry, memory) else panic("the size is the same")
+}
+
+fn expect_damaged(card: Card, allowance: Size) {
+  with Chip = copy card {
+    expect tapcard.wipe(allowance) fails :damaged
+    expect Chip.writes == card.writes
+  }
+}
+
+fn expect_erased_and_wiped(take card: Card) {
+  with Chip = edit card { tapcard.erase() }
+  _ = wipe_fully(edit card, 6)
+  expect card.memory == filled(4096, 0)
+}
+
+test "a card with a wrong bit in each commit record isn't wiped until it's erased" {
+  card = with_flipped_bits(crew_card(), [31, 63])
+  expect_damaged(card, 6)
+  expect has_loaded(with_flipped_bits(card, [31, 63]), route(1))
+  expect_erased_and_wiped(card)
+}
+
+test "a wiped card with a wrong bit in its only commit record isn't wiped to zeros" {
+  var card = crew_card()
+  _ = wipe_fully(edit card, 99)
+  expect_damaged(with_flipped_bits(card, [63]), 99)
+}
+
+test "a card that's given with another geometry isn't wiped" {
+  card = Card.from_memory(Geometry { page_size: 64, page_count: 64 }, crew_card().memory)
+  expect_damaged(card else panic("the size is the same"), 99)
+}
+
+test "a card that was never formatted isn't wiped until it's erased" {
+  card = Card.new(Geometry { page_size: 32, page_count: 128 })
+  expect_damaged(card, 99)
+  expect_erased_and_wiped(card)
+}
+
 // Returns how many writes the update took.
 fn write_stop(edit card: Card, record: [u8]) -> Size {
   with Chip = edit card {
