@@ -16,6 +16,14 @@ pub fn wipe(allowance: Size) -> WipeReceipt fails Problem uses Chip {
     }
   }
 
+  // A card whose files can't be found may still hold records that its crew wants. Nothing is
+  // written to one unless it's been erased.
+  claim every card: Image {
+    if chip_holds(card) and card.shown() is none and not card.is_erased() {
+      fails and Chip.write never called
+    }
+  }
+
   // Otherwise a real card could break `chip_holds`, and the claim above would say nothing.
   claim before Chip.read(_, _) { Chip.write never called }
 

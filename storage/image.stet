@@ -85,6 +85,10 @@ pub spec fn Image.is_zeros(self, page: Int) -> Bool {
   every offset in 0..@geometry.page_size { @byte(page, offset) == 0 }
 }
 
+pub spec fn Image.is_erased(self) -> Bool {
+  every page in 0..root_pages { @is_zeros(page) }
+}
+
 // Every page is zeros, apart from the roots and the homes that this one names.
 pub spec fn Image.has_blank_spares(self, root: Root) -> Bool {
   every page in root_pages..@pages.size { @is_zeros(page) or @homes(root).has(u8(page)) }
