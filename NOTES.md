@@ -20,6 +20,7 @@
 13. A wipe leaves every file's contents as they were, however it's pulled, and doesn't end a load.
 14. A wipe's tap gets further, answers done, or is refused before anything is written. It never writes zeros over a page of zeros.
 15. An edit that reads another card never spoils the target, and is never silently lost.
+16. A wipe writes nothing to a card with no readable commit record, unless it's erased.
 
 ## Other rules
 - The folders are laid out once, when the card is formatted, and they don't nest.
@@ -58,4 +59,6 @@
 - A wipe also clears the commit record before the current one, so it takes a write after any tap that changed something.
 - A load's tap that only writes pages again after a wipe answers 0 pages left, however many of those remain.
 - A wipe that moves a page changes the card under an open tap, as an update would. One that only writes zeros doesn't.
-- A wipe fails with `:damaged` on a card whose commit records, map, directory or load are damaged. Cancel the load or erase the card, and then wipe it.
+- A card with no readable commit record is wiped only if both commit pages are zeros, as erasing leaves them. Any other fails with `:damaged`. So one that was never formatted, or whose erase or formatting was pulled, may have to be erased first.
+- A wipe also fails with `:damaged` if the card's map, directory or load makes no sense. Cancel the load or erase the card, and then wipe it.
+- A wipe only refuses damage that it can see, and trusts the geometry that it's given. After a wrong bit in the map, in a load's plan or in just the current commit record, it may answer done, and have cleared current records or left old ones.

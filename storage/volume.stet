@@ -198,7 +198,7 @@ fn read_slots(geometry: Geometry) -> Slots {
 
   claim every card: Image {
     if succeeds and chip_holds(card) and card.geometry == geometry {
-      result.current() == card.root()
+      result.current() == card.root() and if result.is_erased() { card.is_erased() }
     }
   }
 
@@ -214,6 +214,8 @@ fn read_slot(page: Size, geometry: Geometry) -> Slot {
 }
 
 fn Slots.is_unformatted(self) -> Bool { not @pages.any(slot => slot is :whole(_)) }
+
+fn Slots.is_erased(self) -> Bool { @pages.all(slot => slot is :blank) }
 
 // A torn root may be only a bit short of whole, and another torn write could finish it. So it's
 // cleared before the spares that it names are reused.

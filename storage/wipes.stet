@@ -11,7 +11,7 @@ part of volume
 // What a tap of a wipe did.
 pub data WipeReceipt { writes: Size, is_done: Bool }
 
-// Makes one tap of a wipe on a card that has no volume.
+// Makes one tap of a wipe on a card that has no volume, if it's been erased.
 pub fn wipe_blank(allowance: Size) -> WipeReceipt {
   claim every visit: Visit {
     if chip_holds(visit.before) and visit.fits_writes() {
@@ -21,6 +21,10 @@ pub fn wipe_blank(allowance: Size) -> WipeReceipt {
             and every page in 0..visit.after.pages.size { visit.after.is_zeros(page) }
         }
     }
+  }
+
+  claim every card: Image {
+    if chip_holds(card) and not card.is_erased() { fails and Chip.write never called }
   }
 
   claim Chip.write.calls.size <= allowance
@@ -36,9 +40,11 @@ pub fn wipe_blank(allowance: Size) -> WipeReceipt {
 
   proof image.kept_pages_show_the_same()
   geometry = Chip.describe()
-  if not read_slots(geometry).is_unformatted() { fail Problem.card_changed }
+  slots = read_slots(geometry)
+  if not slots.is_unformatted() { fail Problem.card_changed }
 
-  // The roots come first, since a torn one may name any of the other pages.
+  // Anything but zeros may be what's left of a root, on a card whose records could be recovered.
+  if not slots.is_erased() { fail Problem.damaged }
   sweep(List.filled_by(geometry.page_count, page => u8(page)), allowance, geometry)
 }
 

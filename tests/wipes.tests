@@ -3,7 +3,7 @@
 import tapcard { Folder, LoadStatus, NewFile, Progress, Shortage, WipeReceipt, fixed }
 
 import ../chip { Chip, Geometry }
-import ../simulated { Card }
+import ../simulated { Card, Tear }
 import ./crew { crew_card, crew_folders, filled, formatted, route, update_to }
 import ./earlier { earlier_card }
 import ./model { Contents, contents_of }
@@ -45,10 +45,11 @@ test "an erased card is wiped to zeros, and can be formatted again" {
   }
 }
 
-test "a card that was never formatted is wiped in one write for each page" {
+test "a new card is erased and wiped in one write for each page" {
   var card = Card.new(Geometry { page_size: each(16, 256), page_count: 256 })
+  with Chip = edit card { tapcard.erase() }
   expect tap_wipe(edit card, 0) fails :over_allowance(Shortage { needed: 1, available: 0 })
-  expect card.writes == 0
+  expect card.writes == 2
   expect wipe_fully(edit card, 4) == 64 and card.writes == 256
   expect card.memory.all(byte => byte == 0)
 }
@@ -92,6 +93,16 @@ test "a card that's given with another geometry isn't wiped" {
 
 test "a card that was never formatted isn't wiped until it's erased" {
   card = Card.new(Geometry { page_size: 32, page_count: 128 })
+  expect_damaged(card, 99)
+  expect_erased_and_wiped(card)
+}
+
+// An erase reads both commit records, and clears the current one last.
+test "a card whose erase was pulled has to be erased again" {
+  var card = crew_card()
+  card.pull_after(3, each(Tear.first_bytes(9), :erased, :noise(1)))
+  with Chip = edit card { expect tapcard.erase() fails :unconfirmed }
+  card.present()
   expect_damaged(card, 99)
   expect_erased_and_wiped(card)
 }
