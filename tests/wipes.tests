@@ -1,6 +1,6 @@
 // Wipes old records off a crew's card.
 
-import tapcard { Folder, LoadStatus, NewFile, Progress, Shortage, WipeReceipt, fixed }
+import tapcard { Folder, LoadStatus, NewFile, Problem, Progress, Shortage, WipeReceipt, fixed }
 
 import ../chip { Chip, Geometry }
 import ../simulated { Card, Tear }
@@ -321,6 +321,30 @@ test "a load writes the pages that a wipe cleared again, within its usual allowa
   expect tap_load(edit card, files) == :pages_left(0) and not has_loaded(card, files)
   expect tap_load(edit card, files) == :pages_left(0)
   expect tap_load(edit card, files) == :done and has_loaded(card, files)
+}
+
+// Makes one tap of a wipe, and returns whether it's done or was refused.
+fn try_wipe(edit card: Card, allowance: Size) -> Bool {
+  writes = card.writes
+  tap_wipe(edit card, allowance).is_done catch Problem(_) {
+    expect card.writes == writes
+    true
+  }
+}
+
+test "a load finishes though a reader wipes after each of its taps" {
+  var card = card_with_neighbors(), taps = 1
+  files = both_routes(12)
+  allowance = each(6, 8)
+  wipes_fully = each(false, true)
+  while tap_load(edit card, files, allowance) != :done {
+    while not try_wipe(edit card, 6) and wipes_fully {}
+    taps += 1
+    expect taps <= 10
+  }
+
+  _ = wipe_fully(edit card, 6)
+  expect has_loaded(card, files + [NewFile { path: "route/code", records: [filled(28, 238)] }])
 }
 
 // The commit record has room for 82 patches, and each is for a page of its own.
