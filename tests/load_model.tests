@@ -41,6 +41,20 @@ fn Trial.new(edit rng: Rng) -> Trial {
     }
   }
 
+  Trial.of(files, page_size)
+}
+
+// Each file has several pages, and usually shares one with the next.
+fn Trial.with_neighbors(edit rng: Rng) -> Trial {
+  page_size: PageSize = 16 << rng.below(5)
+  files = List.filled_by(2 + rng.below(4), index => {
+    tapcard.fixed("{index}", 1 + rng.below(20), page_size - rng.below(page_size / 2))
+  })
+
+  Trial.of(files, page_size)
+}
+
+fn Trial.of(take files: List<File>, page_size: PageSize) -> Trial {
   folders = [Folder { name: "crew", files }]
   places = layout.arrange(folders, directory.encode(folders).size, page_size)
   card = earlier_card(folders, page_size, places.pages + 24)
@@ -291,4 +305,24 @@ test "a wipe during a load leaves only the load's own records, and the load stil
       }
     }
   }
+}
+
+test "a load with its usual allowance finishes, whatever wipes come between its taps" (seed: u64) {
+  set_time_limit(120s)
+  var rng = random.new(seed)
+  var trial = if rng.chance(0.8) { Trial.with_neighbors(edit rng) } else { Trial.new(edit rng) }
+  job = trial.random_job(edit rng)
+  if job.spares > trial.spares() { return }
+  own_pages = trial.own_pages(job)
+  persistence = [0.5, 1.0, 1.0][rng.below(3)]
+  var taps = 0
+  while tap_load(edit trial.card, job, job.allowance) != :done {
+    // Each tap writes at least one of the load's pages, and none has to be written a third time.
+    taps += 1
+    expect taps <= 2 * job.changed
+    if rng.chance(0.3) { trial.other_tap(edit rng, job) }
+    while not wipe_once(edit trial.card, edit rng, own_pages) and rng.chance(persistence) {}
+  }
+
+  expect shown(trial.card) == trial.after(job)
 }
