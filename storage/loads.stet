@@ -3,6 +3,9 @@
 // A load borrows a spare for each data page that it changes, and lists them in a plan. Each tap
 // writes the next few pages to theirs, and then a root whose mark counts those that are left. The
 // map doesn't name any of them until the last tap, so until then the volume is as it was.
+//
+// The plan's own pages come before the borrowed ones on the card. If the load's files have shared
+// pages and it changes none of those, they come after, which tells a wipe so.
 
 part of volume
 
@@ -19,6 +22,8 @@ pub data FilePage { number: Size, is_shared: Bool }
 fn Load.pages(self) -> List<u8> { @plan_homes + @plan.borrowed }
 
 fn Load.pages_done(self) -> Size { @plan.borrowed.size - @pages_left }
+
+fn Load.skips_shared_pages(self) -> Bool { @plan.borrowed.all(home => home < @plan_homes[0]) }
 
 // Returns whether the borrowed page at this index may be for a shared page. The plan doesn't say
 // which of its files' pages the load leaves as they are, so any of those may have come earlier.
@@ -105,7 +110,7 @@ pub fn Volume.tap_load(
 
   outcome = wanted.finish_load(under_way, changed, allowance) catch problem {
     if problem is not :over_allowance(_) | :too_few_spare_pages(_) { fail problem }
-    load = under_way else @plan_load(label, changed, leave_spares)
+    load = under_way else @plan_load(label, changed, file_pages, leave_spares)
 
     // A load that has its spares only ever lacks the writes to finish.
     :over_allowance(to_finish) = problem else fail problem
@@ -135,7 +140,13 @@ fn Volume.changed_pages(self) -> List<Size> {
 }
 
 // Chooses the spares for a new load, or refuses it.
-fn Volume.plan_load(self, label: Label, changed: [Size], leave_spares: Size) -> Load {
+fn Volume.plan_load(
+  self,
+  label: Label,
+  changed: [Size],
+  file_pages: [FilePage],
+  leave_spares: Size,
+) -> Load {
   claim if succeeds { @can_lend_to(result) }
 
   if patch_room(@root.map_homes.size, @geometry.page_size, has_mark: true) is none {
@@ -152,9 +163,12 @@ fn Volume.plan_load(self, label: Label, changed: [Size], leave_spares: Size) -> 
     fail Problem.too_few_spare_pages(Shortage { needed, available: spares.size })
   }
 
+  shared = file_pages.filter(page => page.is_shared)
+  skips_shared_pages = not shared.is_empty() and not shared.any(page => changed.has(page.number))
+  (plan_at, borrowed_at) = if skips_shared_pages { (changed.size, 0) } else { (0, plan_pages) }
   Load {
-    plan: Plan { label, borrowed: copy spares[plan_pages..plan_pages + changed.size] },
-    plan_homes: copy spares[..plan_pages],
+    plan: Plan { label, borrowed: copy spares[borrowed_at..borrowed_at + changed.size] },
+    plan_homes: copy spares[plan_at..plan_at + plan_pages],
     pages_left: changed.size,
   }
 }

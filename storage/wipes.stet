@@ -109,7 +109,7 @@ fn Load.pages_to_keep(self, file_pages: [FilePage]) -> List<u8> {
   if file_pages.size < @plan.borrowed.size { fail Problem.damaged }
   var kept = copy @plan_homes
   for index, home in @plan.borrowed[..@pages_done()] {
-    if not @may_be_shared(index, file_pages) { kept.push(home) }
+    if @skips_shared_pages() or not @may_be_shared(index, file_pages) { kept.push(home) }
   }
 
   kept

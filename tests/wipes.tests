@@ -323,6 +323,26 @@ test "a load writes the pages that a wipe cleared again, within its usual allowa
   expect tap_load(edit card, files) == :done and has_loaded(card, files)
 }
 
+// Returns new stops for the middle of both routes, which is far from any other file.
+fn both_middles() -> List<NewFile> {
+  records = List.filled_by(25, stop => filled(12, if 3 <= stop < 22 { 1 + stop } else { 0 }))
+  ["route/north", "route/south"].map(path => NewFile { path, records })
+}
+
+test "wipes cost a load nothing if it changes none of the pages that its files share" {
+  var card = card_with_neighbors()
+  allowance = each(3, 6)
+  var unwiped = copy card
+  loop {
+    progress = tap_load(edit card, both_middles(), allowance)
+    expect progress == tap_load(edit unwiped, both_middles(), allowance)
+    if progress == :done { break }
+    _ = wipe_fully(edit card, 4)
+  }
+
+  expect has_loaded(card, both_middles())
+}
+
 // Makes one tap of a wipe, and returns whether it's done or was refused.
 fn try_wipe(edit card: Card, allowance: Size) -> Bool {
   writes = card.writes
