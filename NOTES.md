@@ -1,8 +1,7 @@
 # Notes
 
 ## Open questions about the spec
-- **Should a wipe refuse a card that has no spare page at all?** Only an earlier version could format one. If a replaced record's bytes lie under a patch there, the only way to remove them is to write over a page that's in use, and a pull would then break rules 1 and 13. So that wipe fails with `:too_few_spare_pages`. Erasing the card first still works.
-- **What should a wipe do to a load that's under way?** The ticket doesn't say. It keeps the load, but clears any page that the load has written and that could hold a copy of a neighboring file's records. The load then writes those again. So a load that's wiped between every two of its taps needs a last tap that can write them all (README.md).
+- **Which loads "share no page", so that no wipe is refused for them?** It's taken to mean any that changes no shared page, even if its files have some. The card only knows that of a load that this version began, so one from an earlier version may still refuse a wipe if its files have shared pages.
 
 ## Rules that must always hold
 1. A card that's pulled away at any moment shows all of that tap's changes or none.
@@ -21,6 +20,7 @@
 14. A wipe's tap gets further, answers done, or is refused before anything is written. It never writes zeros over a page of zeros.
 15. An edit that reads another card never spoils the target, and is never silently lost.
 16. A wipe writes nothing to a card with no readable commit record, unless it's erased.
+17. With its usual allowance, a load finishes whatever wipes come between its taps.
 
 ## Other rules
 - The folders are laid out once, when the card is formatted, and they don't nest.
@@ -57,6 +57,9 @@
 - If the card's own record of a load is damaged, updates, loads and `load_status` may fail with `:damaged`, or the load may pass for another. Reading the files and cancelling still work.
 - A wipe keeps no record of its progress, so other taps may come between its own, and can give it more to do.
 - A wipe also clears the commit record before the current one, so it takes a write after any tap that changed something.
+- A card with no spare page at all, which only an earlier version could format, refuses a wipe with `:too_few_spare_pages` if a page has to move. Erasing it first still works.
+- A wipe keeps a load, but clears any page that the load has written and that could hold a copy of a neighboring file's records. The load writes those again.
+- While a load has 0 pages left, a wipe that would clear a page that may be the load's own is refused with `:load_finishing`, whatever its allowance. No other wipe is refused for a load. An abandoned load holds that wipe up until it's cancelled.
 - A load's tap that only writes pages again after a wipe answers 0 pages left, however many of those remain.
 - A wipe that moves a page changes the card under an open tap, as an update would. One that only writes zeros doesn't.
 - A card with no readable commit record is wiped only if both commit pages are zeros, as erasing leaves them. Any other fails with `:damaged`. So one that was never formatted, or whose erase or formatting was pulled, may have to be erased first.

@@ -23,6 +23,7 @@ pub type Problem =
   | another_load(u32)               // This has the id of the load that's under way.
   | being_loaded(Text)
   | cannot_track_load
+  | load_finishing(u32)  // This has the id of the load that a wipe could set back.
 
 pub data Shortage { needed: Int, available: Int }
 
@@ -56,6 +57,8 @@ Problem is Shown {
       :another_load(id) => "another load is under way, with the id {id}"
       :being_loaded(path) => "{path} can't be written while it's being loaded"
       :cannot_track_load => "the card's pages are too small to keep track of a load"
+      :load_finishing(id) =>
+        "a wipe could set back the load with the id {id}, so finish or cancel that first"
     }
   }
 }

@@ -25,11 +25,15 @@ fn Load.pages_done(self) -> Size { @plan.borrowed.size - @pages_left }
 
 fn Load.skips_shared_pages(self) -> Bool { @plan.borrowed.all(home => home < @plan_homes[0]) }
 
-// Returns whether the borrowed page at this index may be for a shared page. The plan doesn't say
-// which of its files' pages the load leaves as they are, so any of those may have come earlier.
-fn Load.may_be_shared(self, index: Size, file_pages: [FilePage]) -> Bool {
+// Returns the pages that the borrowed one at this index may be for. The plan doesn't say which of
+// its files' pages the load leaves as they are, so any of those may have come earlier.
+fn Load.candidates(self, index: Size, file_pages: [FilePage]) -> [FilePage] {
   unchanged = file_pages.size - @plan.borrowed.size
-  file_pages[index..=index + unchanged].any(page => page.is_shared)
+  file_pages[index..=index + unchanged]
+}
+
+fn Load.may_be_shared(self, index: Size, file_pages: [FilePage]) -> Bool {
+  @candidates(index, file_pages).any(page => page.is_shared)
 }
 
 // Reads the plan of the load that's under way, if there is one.

@@ -76,6 +76,7 @@ pub fn Volume.wipe(take self, start: Size, file_pages: [FilePage], allowance: Si
   is_torn = @reread_slots().is_torn_after(@root)
   load = @read_load()
   kept = load?.pages_to_keep(file_pages) else []
+  if load is some(under_way) { @check_keeps_progress(under_way, kept, file_pages) }
   stale = stale_pages(@root, start, @geometry)
   proof sweeping_shows_the_same(self, @unused_pages(@root, kept), start)
   if stale.is_empty() {
@@ -113,6 +114,21 @@ fn Load.pages_to_keep(self, file_pages: [FilePage]) -> List<u8> {
   }
 
   kept
+}
+
+// Refuses a wipe that could set back a load with 0 pages left. That load's taps write its own pages
+// again, and would never finish if wipes went on clearing them. A page that's sure to be shared can
+// go, since the usual allowance lets the last tap write all of those.
+fn Volume.check_keeps_progress(self, load: Load, kept: [u8], file_pages: [FilePage]) {
+  proved require @can_lend_to(load)
+
+  if load.pages_left > 0 { return }
+  for index, home in load.plan.borrowed {
+    if kept.has(home) or load.candidates(index, file_pages).all(page => page.is_shared) { continue }
+    if read_page(home, @geometry) != blank_page(@geometry) {
+      fail Problem.load_finishing(load.plan.label.id)
+    }
+  }
 }
 
 // Returns the data pages whose homes hold an old byte beneath a patch, at `start` or later.

@@ -26,7 +26,14 @@ type Trial {
 }
 
 // A load, and what README.md says that it takes.
-data Job { files: List<NewFile>, leave: Size, changed: Size, spares: Size, allowance: Size }
+data Job {
+  files: List<NewFile>,
+  leave: Size,
+  changed: Size,
+  shared: Size,
+  spares: Size,
+  allowance: Size,
+}
 
 // The first file is fixed, and often reaches over several pages of the map. Some cards have so many
 // fixed files that a plan takes another page.
@@ -107,6 +114,7 @@ fn Trial.random_job(self, edit rng: Rng) -> Job {
     files,
     leave,
     changed: changed.size,
+    shared,
     spares: changed.size + plan + max(max(@least_spares(), leave), map_pages),
     allowance: max(plan + 5, shared + map_pages + 2),
   }
@@ -261,7 +269,14 @@ test "loads agree with the model, and take the spares and the writes that README
   for _ in 0..3 {
     // These leave patches in the commit record, some of them for the load's own pages.
     for _ in 0..rng.below(8) {
-      trial.other_tap(edit rng, Job { files: [], leave: 0, changed: 0, spares: 0, allowance: 0 })
+      trial.other_tap(edit rng, Job {
+        files: [],
+        leave: 0,
+        changed: 0,
+        shared: 0,
+        spares: 0,
+        allowance: 0,
+      })
     }
 
     job = trial.random_job(edit rng)
@@ -300,7 +315,8 @@ test "a wipe during a load leaves only the load's own records, and the load stil
       for _ in 0..rng.below(3) { trial.other_tap(edit rng, job) }
       if rng.chance(0.2) {
         prepared = if pages_left(trial.card) is none { [] } else { own_pages }
-        while not wipe_once(edit trial.card, edit rng, prepared) and rng.chance(0.95) {}
+        while not wipe_once(edit trial.card, edit rng, prepared, job.shared > 0)
+          and rng.chance(0.95) {}
         trial.refills = job.changed
       }
     }
@@ -321,7 +337,8 @@ test "a load with its usual allowance finishes, whatever wipes come between its 
     taps += 1
     expect taps <= 2 * job.changed
     if rng.chance(0.3) { trial.other_tap(edit rng, job) }
-    while not wipe_once(edit trial.card, edit rng, own_pages) and rng.chance(persistence) {}
+    while not wipe_once(edit trial.card, edit rng, own_pages, job.shared > 0)
+      and rng.chance(persistence) {}
   }
 
   expect shown(trial.card) == trial.after(job)

@@ -87,9 +87,15 @@ fn last_calls(edit rng: Rng, card: Card, allowance: Size) -> Size {
   calls - 1 - rng.below(min(calls, whole.writes - card.writes + 2))
 }
 
-// Makes one tap of a wipe, which may be pulled or refused, and returns whether it's done. Then only
-// pages of new records that a load has `prepared` may be left.
-pub fn wipe_once(edit card: Card, edit rng: Rng, prepared: [List<u8>] = []) -> Bool {
+// Makes one tap of a wipe, which may be pulled or refused. Returns whether it's done, or has to
+// wait for a load that `shares_pages`. Once it's done, only pages of new records that a load has
+// `prepared` may be left.
+pub fn wipe_once(
+  edit card: Card,
+  edit rng: Rng,
+  prepared: [List<u8>] = [],
+  shares_pages: Bool = false,
+) -> Bool {
   before = copy card
   allowance = [0, 1, 2, 3, 4, 4, 4, 9, 99][rng.below(9)]
   if rng.chance(0.3) {
@@ -99,6 +105,12 @@ pub fn wipe_once(edit card: Card, edit rng: Rng, prepared: [List<u8>] = []) -> B
   receipt = tap_wipe(edit card, allowance) catch Problem(problem) {
     card.present()
     expect shown(card) == shown(before) and current_root(card).mark == current_root(before).mark
+    if problem is :load_finishing(_) {
+      expect card.writes == before.writes
+      expect shares_pages and current_root(card).mark?.pages_left == 0
+      return true
+    }
+
     if problem is :over_allowance(short) {
       expect card.writes == before.writes and short.available == allowance < short.needed <= 2
       var again = copy before

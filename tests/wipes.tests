@@ -1,6 +1,6 @@
 // Wipes old records off a crew's card.
 
-import tapcard { Folder, LoadStatus, NewFile, Problem, Progress, Shortage, WipeReceipt, fixed }
+import tapcard { Folder, LoadStatus, NewFile, Progress, Shortage, WipeReceipt, fixed }
 
 import ../chip { Chip, Geometry }
 import ../simulated { Card, Tear }
@@ -300,9 +300,18 @@ fn both_routes(unchanged: Size) -> List<NewFile> {
 
 test "a wipe clears a load's copy of a neighboring record that was replaced since" {
   var card = card_with_neighbors()
-  files = both_routes(each(0, 3, 12))
-  for _ in 0..each(1..6) { _ = tap_load(edit card, files, 4) }
+  unchanged = each(0, 3, 12)
+  taps = each(1..6)
+  files = both_routes(unchanged)
+  for _ in 0..taps { _ = tap_load(edit card, files, 4) }
   write_code(edit card, 0)
+
+  // This load has 0 pages left, and the wipe has to wait for it.
+  if (unchanged, taps) == (12, 4) {
+    expect tap_wipe(edit card, 4) fails :load_finishing(7)
+    expect tap_load(edit card, files) == :done
+  }
+
   _ = wipe_fully(edit card, 4)
   expect not card.memory.contains(filled(4, 238))
   expect tap_load(edit card, files, 99) == :done and has_loaded(card, files)
@@ -312,14 +321,56 @@ test "a wipe clears a load's copy of a neighboring record that was replaced sinc
 test "a load writes the pages that a wipe cleared again, within its usual allowance" {
   var card = card_with_neighbors()
   files = both_routes(12)
-  while tap_load(edit card, files, 3) != :pages_left(0) {}
+  while tap_load(edit card, files, 3) != :pages_left(2) {}
+  expect tap_load(edit card, files, 2) == :pages_left(1)
   _ = wipe_fully(edit card, 4)
+  expect tap_load(edit card, files, 2) == :pages_left(0)
 
   writes = card.writes
   expect tap_load(edit card, files, 1) fails :over_allowance(Shortage { needed: 2, available: 1 })
   expect card.writes == writes
   expect tap_load(edit card, files) == :pages_left(0) and not has_loaded(card, files)
   expect tap_load(edit card, files) == :pages_left(0)
+  expect tap_load(edit card, files) == :done and has_loaded(card, files)
+}
+
+test "a wipe that could set back a load with 0 pages left is refused until the load has ended" {
+  var card = card_with_neighbors()
+  files = both_routes(12)
+  while tap_load(edit card, files, 3) != :pages_left(0) {}
+  writes = card.writes
+  expect tap_wipe(edit card, each(0, 2, 99)) fails :load_finishing(7)
+  expect card.writes == writes
+
+  if each(true, false) {
+    expect tap_load(edit card, files) == :done
+  } else {
+    _ = with Chip = edit card { tapcard.cancel_load(1) }
+  }
+
+  expect wipe_fully(edit card, 99) succeeds
+}
+
+test "a load with 0 pages left refuses no wipe if its shared pages can be told from its own" {
+  var card = card_with_neighbors()
+  files = both_routes(0)
+  while tap_load(edit card, files, 4) != :pages_left(0) {}
+  write_code(edit card, 0)
+  _ = wipe_fully(edit card, 4)
+  expect not card.memory.contains(filled(4, 238))
+  expect tap_load(edit card, files) == :done and has_loaded(card, files)
+}
+
+// Only this load's first page could be either a shared one or its own.
+test "a load with 0 pages left refuses no wipe if the pages in doubt are already cleared" {
+  var card = card_with_neighbors()
+  records = List.filled_by(25, stop => filled(12, if stop < 22 { 1 + stop } else { 0 }))
+  files = [NewFile { path: "route/north", records }]
+  for left in [8, 6, 4, 2, 0] {
+    expect tap_load(edit card, files, 3) == :pages_left(left)
+    _ = wipe_fully(edit card, 4)
+  }
+
   expect tap_load(edit card, files) == :done and has_loaded(card, files)
 }
 
@@ -346,7 +397,7 @@ test "wipes cost a load nothing if it changes none of the pages that its files s
 // Makes one tap of a wipe, and returns whether it's done or was refused.
 fn try_wipe(edit card: Card, allowance: Size) -> Bool {
   writes = card.writes
-  tap_wipe(edit card, allowance).is_done catch Problem(_) {
+  tap_wipe(edit card, allowance).is_done catch :load_finishing(7) {
     expect card.writes == writes
     true
   }
