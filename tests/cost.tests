@@ -6,6 +6,7 @@ import tapcard { Folder, Tap, counter, cyclic, fixed }
 
 import ../chip { Chip, Geometry }
 import ../simulated { Card }
+import ./crew
 
 const four_kilobytes = Geometry { page_size: 32, page_count: 128 }
 
@@ -61,6 +62,37 @@ test "small edits from long ago don't make later taps dearer" with Chip = crew_c
   }
 
   expect everyday_taps(1000).sum() < 2250
+}
+
+// Returns the writes of each of 100 trips.
+fn trips(allowance: Size) -> List<Size> {
+  List.filled_by(100, _ => tapcard.update(allowance, (edit tap) => tap.add("crew/trips", 1)).writes)
+}
+
+test "a trip that needs 3 writes takes at most 5" with Chip = crew.crew_card() {
+  _ = tapcard.update(1, (edit tap) => {
+    for stop in 0..=48 by 8 {
+      tap.write("route/stops", stop, [200] + crew.filled(15, 1 + stop))
+    }
+  })
+
+  expect trips(0) fails :over_allowance(short) and short.needed == 3
+  writes = trips(9)
+  expect writes.max() is some(most) and most <= 5
+  expect writes[10..] == List.filled(90, 1)
+}
+
+test "a large commit record is tidied over many trips, and none is long" {
+  files = [fixed("stops", 128, 256), counter("trips")]
+  with Chip = crew.formatted([Folder { name: "crew", files }], 256, 256) {
+    for stop in 0..80 {
+      _ = tapcard.update(1, (edit tap) => tap.write("crew/stops", stop, [1] + crew.filled(255, 0)))
+    }
+
+    writes = trips(99)
+    expect writes.max() is some(most) and most <= 3
+    expect writes[40..] == List.filled(60, 1)
+  }
 }
 
 // Changes a few bytes or a whole record, anywhere on the card.
