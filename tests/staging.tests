@@ -152,7 +152,9 @@ fn Trial.fewest_writes(self, wanted: [u8]) -> Size {
   Int(@is_torn and copies > 0) + copies + 1
 }
 
-test "a tap needs just the writes of the cheapest set of pages on its card" (seed: u64) {
+test "a tap needs just the writes of its cheapest set of pages, and makes at most 2 more" (
+  seed: u64,
+) {
   set_time_limit(120s)
   var rng = random.new(seed)
 
@@ -166,9 +168,9 @@ test "a tap needs just the writes of the cheapest set of pages on its card" (see
     fewest = trial.fewest_writes(wanted)
     expect trial.tap(wanted, fewest - 1) fails :over_allowance(short) and short.needed == fewest
 
-    // A tap only tidies if it has allowance left.
-    allowance = fewest + if rng.chance(0.7) { 0 } else { 2 }
-    expect fewest <= trial.tap(wanted, allowance) <= allowance
+    // A tap only tidies if it has allowance left, and never with more than 2 writes.
+    allowance = fewest + if rng.chance(0.7) { 0 } else { [1, 2, 3, 99][rng.below(4)] }
+    expect fewest <= trial.tap(wanted, allowance) <= min(allowance, fewest + 2)
   }
 }
 
