@@ -8,7 +8,7 @@
 2. A full rolling history drops exactly its oldest record, and one that isn't full drops nothing.
 3. A tap never writes more pages than its allowance. An update that can't fit is refused before anything is written.
 4. A tap changes only what it was asked to, and a count never wraps around.
-5. A tap is accepted if its cheapest staging fits, and only writes more than that to tidy up. So an everyday one writes only a few pages, however long the card has been in use.
+5. A tap is accepted if its cheapest staging fits, and whatever its allowance, writes at most 2 pages more than that. So an everyday one writes only a few pages, however long the card has been in use.
 6. Most of the card is left for the crew's own data.
 7. On a card that `format` accepts, a tap of one write, append or add is never refused for spare pages, however long the card has been in use and however often it was pulled.
 8. A layout that's refused leaves the card as it was.
@@ -25,7 +25,7 @@
 ## Other rules
 - The folders are laid out once, when the card is formatted, and they don't nest.
 - The reader gives the allowance for each tap, as a number of page writes.
-- A tap may write more than its cheapest staging to tidy up, within its allowance, so that a counter alone comes back to one write.
+- A tap only writes more than its cheapest staging to tidy up, so that a counter alone comes back to one write. Clearing a torn commit record for that counts as one of its 2 extra writes.
 - Only the page that's being written can tear, and it may then hold anything. Pages that decay, or read differently from one tap to the next, aren't covered: one wrong bit in the current commit record silently brings back the one before it.
 - After two unlucky tears in a row, an unconfirmed tap may show up late, and whole. A commit record that was torn just short of whole can be completed by a later torn write to its page, even the one that clears it, and even if that later tap fails with `:pulled`.
 - A record has to be exactly its file's record size. Nothing is padded or cut.

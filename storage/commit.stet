@@ -114,6 +114,9 @@ fn Volume.stage(
   Outcome { writes: writes_for(copied.size, is_torn), copied }
 }
 
+// A long tap is the one that gets pulled, so tidying adds at most this many writes to any one.
+const max_tidying_writes = 2
+
 // Returns the pages to copy, or refuses an update that doesn't fit.
 fn Volume.choose_copies(
   self,
@@ -138,8 +141,10 @@ fn Volume.choose_copies(
     fail Problem.too_few_spare_pages(Shortage { needed: needed.size, available: spares })
   }
 
+  most_writes = min(allowance, fewest_writes + max_tidying_writes)
+  limit = min(spares, most_writes - 1 - Int(is_torn))
+
   // Sorting puts each map page after the data pages whose new homes it holds.
-  limit = min(spares, allowance - 1 - Int(is_torn))
   staging.tidied(groups, room, needed, limit).sorted()
 }
 

@@ -7,6 +7,7 @@ import tapcard { Folder, Tap, counter, cyclic, fixed }
 import ../chip { Chip, Geometry }
 import ../simulated { Card }
 import ./crew
+import ./earlier { earlier_card }
 
 const four_kilobytes = Geometry { page_size: 32, page_count: 128 }
 
@@ -118,6 +119,39 @@ test "whatever came before, counting a trip comes back to one write" (seed: u64)
 
     writes = List.filled_by(20, _ => tapcard.update(4, (edit tap) => count_trip(edit tap)).writes)
     expect writes[10..] == List.filled(10, 1)
+  }
+}
+
+// Writes a record with no allowance to spare, so that nothing is tidied.
+fn write_untidily(stop: Size, record: [u8]) {
+  _ = tapcard.update(
+    0,
+    (edit tap) => tap.write("crew/stops", stop, record),
+  ) catch :over_allowance(short) {
+    _ = tapcard.update(short.needed, (edit tap) => tap.write("crew/stops", stop, record))
+  }
+}
+
+test "on any card with room to tidy, a trip takes at most 5 writes, and comes back to one" (
+  seed: u64,
+) {
+  set_time_limit(120s)
+  var rng = random.new(seed)
+  page_size = 16 << rng.below(5)
+
+  // The directory and the counter take up to 3 more pages.
+  stops = 1 + rng.below(if page_size == 16 { 93 } else { 220 })
+  files = [fixed("stops", stops, page_size), counter("trips")]
+  with Chip = earlier_card([Folder { name: "crew", files }], page_size, 3 + rng.below(8)) {
+    for _ in 0..rng.below(page_size) {
+      var record = crew.filled(page_size, 0)
+      for _ in 0..=rng.below(2) { record[rng.below(page_size)] = 1 }
+      write_untidily(rng.below(stops), record)
+    }
+
+    writes = trips([4, 99][rng.below(2)])
+    expect writes.max() is some(most) and most <= 5
+    expect writes[40..] == List.filled(60, 1)
   }
 }
 
