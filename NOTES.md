@@ -55,7 +55,7 @@
 - The spares that a reader asks a load to leave count only on the tap that begins it. They don't stop a load that finishes in one tap.
 - A write to a file that's being loaded is refused even if it would change nothing.
 - If the card's own record of a load is damaged, updates, loads and `load_status` may fail with `:damaged`, or the load may pass for another. Reading the files and cancelling still work.
-- A wipe keeps no record of its progress, so other taps may come between its own, and can give it more to do.
+- A wipe keeps no record of its progress, so other taps may come between its own, and can give it more to do. If they leave as much as it clears, it never ends.
 - A wipe also clears the commit record before the current one, so it takes a write after any tap that changed something.
 - A card with no spare page at all, which only an earlier version could format, refuses a wipe with `:too_few_spare_pages` if a page has to move. Erasing it first still works.
 - A wipe keeps a load, but clears any page that the load has written and that could hold a copy of a neighboring file's records. The load writes those again.

@@ -138,6 +138,41 @@ test "a route that was replaced is wiped in a few brief taps" {
   expect wipe_fully(edit card, 6) == 9 and not has_old_stops(card)
 }
 
+// On each turn, one tap logs a check and counts a trip, and one wipes. Returns the turns on which
+// the wipe answered done.
+fn turns_done(edit card: Card, turns: Size, allowance: Size) -> List<Size> {
+  var done = List<Size>()
+  for turn in 1..=turns {
+    _ = with Chip = edit card {
+      tapcard.update(8, (edit tap) => {
+        tap.append("crew/checks", filled(20, 200 + turn))
+        tap.add("crew/trips", 1)
+      })
+    }
+
+    if tap_wipe(edit card, allowance).is_done { done.push(turn) }
+  }
+
+  done
+}
+
+test "a wipe of 4 writes keeps up with a check and a trip before each of its taps" {
+  var card = crew_card()
+  _ = with Chip = edit card { update_to(route(101)) }
+  expect turns_done(edit card, 50, 4).first() == 27 and not has_old_stops(card)
+
+  // It then answers done on at least half of the turns.
+  expect turns_done(edit card, 200, 4).size >= 100
+}
+
+test "a wipe of 2 writes doesn't keep up, and is only done once the other taps stop" {
+  var card = crew_card()
+  _ = with Chip = edit card { update_to(route(101)) }
+  expect turns_done(edit card, 200, 2).is_empty() and has_old_stops(card)
+  _ = wipe_fully(edit card, 2)
+  expect not has_old_stops(card)
+}
+
 fn stop_3(card: Card) -> List<u8> {
   with Chip = copy card { tapcard.inspect(tap => tap.record("route/stops", 3)) }
 }
