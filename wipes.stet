@@ -4,8 +4,8 @@ part of tapcard
 
 pub type WipeReceipt = volumes.WipeReceipt
 
-// Makes one tap of a wipe, in at most `allowance` page writes. Call it until it's done. It never
-// is if other taps leave as much as it clears.
+// Makes one tap of a wipe, in at most `allowance` page writes. Call it until it's done. Among
+// other taps, it has to clear more than they leave.
 pub fn wipe(allowance: Size) -> WipeReceipt fails Problem uses Chip {
   // The card shows what it did before, wherever it's pulled. Once the wipe is done, it holds
   // nothing else from the directory on, which is where all of the records are.

@@ -23,6 +23,7 @@ fn Load.pages(self) -> List<u8> { @plan_homes + @plan.borrowed }
 
 fn Load.pages_done(self) -> Size { @plan.borrowed.size - @pages_left }
 
+// Returns whether the plan's place says that the load changes no shared page.
 fn Load.skips_shared_pages(self) -> Bool { @plan.borrowed.all(home => home < @plan_homes[0]) }
 
 // Returns the pages that the borrowed one at this index may be for. The plan doesn't say which of
