@@ -4,7 +4,7 @@ import ./tests/earlier { earlier_card }
 
 const geometry = Geometry { page_size: 32, page_count: 32 }
 
-fn crew_folders() -> List<Folder> {
+fn small_folders() -> List<Folder> {
   [
     Folder { name: "route", files: [fixed("stops", 10, 4), fixed("name", 1, 40)] },
     Folder { name: "vehicle", files: [cyclic("checks", 3, 5)] },
@@ -12,31 +12,31 @@ fn crew_folders() -> List<Folder> {
   ]
 }
 
-fn crew_card() -> Card {
+fn small_card() -> Card {
   var card = Card.new(geometry)
-  _ = with Chip = edit card { format(crew_folders(), 4) }
+  _ = with Chip = edit card { format(small_folders(), 4) }
   card
 }
 
-test "a new card lists its folders, and its records are zeros" with Chip = crew_card() {
-  expect inspect(tap => tap.folders) == crew_folders()
+test "a new card lists its folders, and its records are zeros" with Chip = small_card() {
+  expect inspect(tap => tap.folders) == small_folders()
   expect inspect(tap => tap.records("route/stops")) == List.filled(10, List.filled(4, u8(0)))
 }
 
 test "formatting accounts for the whole card" with Chip = Card.new(geometry) {
   expect inspect(tap => tap.folders) fails :not_formatted
-  expect format(crew_folders(), 24) fails :card_too_small(Shortage { needed: 33, available: 32 })
+  expect format(small_folders(), 24) fails :card_too_small(Shortage { needed: 33, available: 32 })
   expect format(
     [Folder { name: "a", files: [fixed("b", 32_768, 65_536)] }],
     0,
   ) fails :card_too_small(_)
 
   expect Chip.writes == 0
-  expect format(crew_folders(), 23)
+  expect format(small_folders(), 23)
     == Space { file_bytes: 103, overhead_bytes: 185, spare_pages: 23 }
 }
 
-test "a record is read in its own tap and in the next" with Chip = crew_card() {
+test "a record is read in its own tap and in the next" with Chip = small_card() {
   _ = update(1, (edit tap) => {
     tap.write("route/stops", 9, "Pier")
     expect tap.record("route/stops", 9) == "Pier".bytes
@@ -46,7 +46,7 @@ test "a record is read in its own tap and in the next" with Chip = crew_card() {
   expect inspect(tap => tap.record("route/stops", 8)) == [0, 0, 0, 0]
 }
 
-test "a bad path, index or size is refused" with Chip = crew_card() {
+test "a bad path, index or size is refused" with Chip = small_card() {
   receipt = update(0, (edit tap) => {
     expect tap.write("route/gone", 0, "Pier") fails :no_such_file("route/gone")
     expect tap.write("route/stops", 10, "Pier") fails :no_such_record("route/stops", 10)
@@ -62,7 +62,7 @@ test "a bad path, index or size is refused" with Chip = crew_card() {
 
 data OffDuty {}
 
-test "nothing is written if the caller's own code fails" with Chip = crew_card() {
+test "nothing is written if the caller's own code fails" with Chip = small_card() {
   before = Chip.memory
   expect update(9, (edit tap) => {
     tap.write("route/stops", 0, "Pier")
@@ -72,7 +72,7 @@ test "nothing is written if the caller's own code fails" with Chip = crew_card()
   expect Chip.memory == before
 }
 
-test "two counters change in one write" with Chip = crew_card() {
+test "two counters change in one write" with Chip = small_card() {
   for _ in 0..300 {
     receipt = update(1, (edit tap) => {
       tap.add("trips/today", 1)
@@ -85,7 +85,7 @@ test "two counters change in one write" with Chip = crew_card() {
   expect inspect(tap => (tap.count("trips/today"), tap.count("trips/total"))) == (300, 600)
 }
 
-test "a count stops at both ends of its range" with Chip = crew_card() {
+test "a count stops at both ends of its range" with Chip = small_card() {
   _ = update(1, (edit tap) => {
     expect tap.add("trips/today", each(-1, Int.min_value())) fails :count_out_of_range(
       "trips/today"
@@ -99,7 +99,7 @@ test "a count stops at both ends of its range" with Chip = crew_card() {
   expect inspect(tap => tap.count("trips/today")) == 0
 }
 
-test "a call for another kind of file is refused" with Chip = crew_card() {
+test "a call for another kind of file is refused" with Chip = small_card() {
   _ = update(0, (edit tap) => {
     expect tap.add("route/stops", 1) fails :wrong_kind("route/stops")
     expect tap.count("route/stops") fails :wrong_kind("route/stops")
@@ -121,7 +121,7 @@ fn log_checks(names: [Str]) {
   })
 }
 
-test "a full history drops exactly its oldest record" with Chip = crew_card() {
+test "a full history drops exactly its oldest record" with Chip = small_card() {
   expect checks() == []
   log_checks(["tyres", "doors"])
   expect checks() == ["tyres", "doors"] and inspect(tap => tap.record_count("vehicle/checks")) == 2
@@ -132,12 +132,12 @@ test "a full history drops exactly its oldest record" with Chip = crew_card() {
   expect inspect(tap => tap.record("vehicle/checks", 2)) == "lamps".bytes
 }
 
-test "one tap can go all the way around a history" with Chip = crew_card() {
+test "one tap can go all the way around a history" with Chip = small_card() {
   log_checks(["tyres", "doors", "belts", "lamps", "brake", "seats", "wiper"])
   expect checks() == ["brake", "seats", "wiper"]
 }
 
-test "a tap inside another is kept, and the outer one is refused" with Chip = crew_card() {
+test "a tap inside another is kept, and the outer one is refused" with Chip = small_card() {
   expect update(9, (edit tap) => {
     tap.append("vehicle/checks", "outer")
     log_checks(["inner"])
@@ -147,7 +147,7 @@ test "a tap inside another is kept, and the outer one is refused" with Chip = cr
 }
 
 // An even number of taps brings the commit record back to the same page.
-test "the outer tap is refused however many are committed inside it" with Chip = crew_card() {
+test "the outer tap is refused however many are committed inside it" with Chip = small_card() {
   inner_taps = each(1, 2, 3, 4, 255, 256, 257)
   expect update(9, (edit tap) => {
     tap.add("trips/total", 1)
@@ -158,14 +158,14 @@ test "the outer tap is refused however many are committed inside it" with Chip =
 }
 
 // If this succeeded, the caller would take the record to be zeros, while the card shows "Pier".
-test "an outer tap that puts back what an inner one changed is refused" with Chip = crew_card() {
+test "an outer tap that puts back what an inner one changed is refused" with Chip = small_card() {
   expect update(9, (edit tap) => {
     _ = update(1, (edit inner) => inner.write("route/stops", 0, "Pier"))
     tap.write("route/stops", 0, [0, 0, 0, 0])
   }) fails :card_changed
 }
 
-test "an inner tap that commits nothing leaves the outer one to succeed" with Chip = crew_card() {
+test "an inner tap that commits nothing leaves the outer one to succeed" with Chip = small_card() {
   _ = update(1, (edit tap) => {
     tap.add("trips/total", 1)
     _ = update(0, (edit inner) => inner.add("trips/today", 0))
@@ -215,7 +215,7 @@ test "a tap doesn't return another card's pages" with Chip = card_of_pages() {
   expect inspect(tap => with Chip = card_of_pages() { tap.record("f/a", 0) }) fails :card_changed
 }
 
-test "a reader may look at a card and then update it, inside inspect" with Chip = crew_card() {
+test "a reader may look at a card and then update it, inside inspect" with Chip = small_card() {
   seen = inspect(tap => {
     count = tap.record_count("vehicle/checks")
     if count == 0 { log_checks(["tyres"]) }
@@ -225,7 +225,7 @@ test "a reader may look at a card and then update it, inside inspect" with Chip 
   expect seen == 0 and checks() == ["tyres"]
 }
 
-test "each file gets its own staging" with Chip = crew_card() {
+test "each file gets its own staging" with Chip = small_card() {
   receipt = update(4, (edit tap) => {
     tap.write("route/name", 0, "Harbour loop, by the market and the mill")
     tap.add("trips/today", 1)
@@ -261,7 +261,7 @@ test "a receipt names the file whichever of its pages is copied" with Chip = Car
 
 // Returns a new card, on which the history of three checks has this position.
 fn card_with_position(position: u16) -> Card {
-  var card = crew_card()
+  var card = small_card()
   _ = with Chip = edit card {
     update(1, (edit tap) => {
       :cyclic(_, at) = tap.place("vehicle/checks") else panic("it's a history")
@@ -291,9 +291,9 @@ test "a history's last position isn't damage" with Chip = card_with_position(5) 
   expect checks().size == 3
 }
 
-test "an erased card starts afresh with another layout" with Chip = crew_card() {
+test "an erased card starts afresh with another layout" with Chip = small_card() {
   _ = update(1, (edit tap) => tap.add("trips/today", 5))
-  expect format(crew_folders(), 0) fails :already_formatted
+  expect format(small_folders(), 0) fails :already_formatted
   erase()
   _ = format([Folder { name: "trips", files: [counter("today")] }], 0)
   expect inspect(tap => tap.count("trips/today")) == 0

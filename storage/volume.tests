@@ -2,7 +2,7 @@ import ../simulated { Card, Tear }
 
 const small = Geometry { page_size: 16, page_count: 40 }
 
-const tears: List<Tear> = [
+const small_page_tears: List<Tear> = [
   :old_bytes,
   :new_bytes,
   :first_bytes(3),
@@ -13,16 +13,16 @@ const tears: List<Tear> = [
 ]
 
 // This is 20 pages, so the map has two.
-fn first_contents() -> List<u8> { List.filled_by(320, at => u8(at % 251)) }
+fn starting_bytes() -> List<u8> { List.filled_by(320, at => u8(at % 251)) }
 
-fn formatted(geometry: Geometry = small) -> Card {
+fn card_with_volume(geometry: Geometry = small) -> Card {
   var card = Card.new(geometry)
-  with Chip = edit card { format(first_contents()) }
+  with Chip = edit card { format(starting_bytes()) }
   card
 }
 
 // Returns what the next reader would see, or none for a blank card.
-fn shown(card: Card) -> List<u8>? {
+fn shown_bytes(card: Card) -> List<u8>? {
   var again = copy card
   again.present()
   with Chip = edit again {
@@ -39,17 +39,17 @@ fn with_page(card: Card, page: Size, bytes: [u8]) -> Card {
   changed
 }
 
-test "any range of a formatted card reads back" (a: u16, b: u16) with Chip = formatted() {
+test "any range of a formatted card reads back" (a: u16, b: u16) with Chip = card_with_volume() {
   start = Int(a) % 321
   size = Int(b) % (321 - start)
-  expect open().read(start, size) == first_contents()[start..start + size]
+  expect open().read(start, size) == starting_bytes()[start..start + size]
 }
 
-test "a card in use has to be erased before it's formatted again" with Chip = formatted() {
-  expect format(first_contents()) fails :already_formatted
+test "a card in use has to be erased before it's formatted again" with Chip = card_with_volume() {
+  expect format(starting_bytes()) fails :already_formatted
   erase()
   expect open() fails :not_formatted
-  format(first_contents())
+  format(starting_bytes())
 }
 
 test "contents that don't fit are refused" with Chip = Card.new(small) {
@@ -68,27 +68,28 @@ test "a root of 16 bytes keeps track of 144 pages" {
 
 test "a card that's pulled while it's formatted is blank or complete" {
   var card = Card.new(small)
-  card.pull_after(each(0..30), each(tears))
-  with Chip = edit card { format(first_contents()) } catch problem {
-    expect shown(card) is none or (problem == :unconfirmed and shown(card) == first_contents())
+  card.pull_after(each(0..30), each(small_page_tears))
+  with Chip = edit card { format(starting_bytes()) } catch problem {
+    expect shown_bytes(card) is none
+      or (problem == :unconfirmed and shown_bytes(card) == starting_bytes())
     return
   }
 
-  expect shown(card) == first_contents()
+  expect shown_bytes(card) == starting_bytes()
 }
 
 test "a map that names a root, a missing page or one page twice is damaged" {
   var map = List.filled_by(16, page => u8(2 + page))
   map[5] = each(u8(1), u8(40), u8(3), u8(22))
-  expect shown(with_page(formatted(), 22, map)) fails :damaged
+  expect shown_bytes(with_page(card_with_volume(), 22, map)) fails :damaged
 }
 
 test "two roots that aren't neighbors are damaged, and can still be erased" {
   stray = Root { generation: 9, data_pages: 20, map_homes: [22, 23], patches: [] }
-  var card = with_page(formatted(), 1, stray.encode(small))
-  expect shown(card) fails :damaged
+  var card = with_page(card_with_volume(), 1, stray.encode(small))
+  expect shown_bytes(card) fails :damaged
   with Chip = edit card { erase() }
-  expect shown(card) is none
+  expect shown_bytes(card) is none
 }
 
 type Start = Int where 0 <= it < 320
@@ -102,7 +103,7 @@ fn apply(changes: [Change], allowance: Size = 99) -> Outcome {
   volume.commit(allowance)
 }
 
-fn changed(contents: [u8], changes: [Change]) -> List<u8> {
+fn after_changes(contents: [u8], changes: [Change]) -> List<u8> {
   var bytes = copy contents
   for change in changes {
     for at, byte in change.fitted() { bytes[change.start + at] = byte }
@@ -122,17 +123,18 @@ type Taps = List<List<Change>> where it.size <= 8
 
 test "a pull during any call shows all of a tap's changes or none" (taps: Taps, tear: Tear) {
   // A root of each size has room for 2, 8 and 18 patches.
-  var card = formatted(Geometry { ..roomy, page_size: each(16, 32, 64) })
-  var before = first_contents()
+  var card = card_with_volume(Geometry { ..roomy, page_size: each(16, 32, 64) })
+  var before = starting_bytes()
   for changes in taps {
-    after = changed(before, changes)
+    after = after_changes(before, changes)
     var calls = 0
     loop {
       var pulled = copy card
       pulled.pull_after(calls, tear)
       _ = with Chip = edit pulled { apply(changes) } catch problem {
         expect problem is :pulled | :unconfirmed
-        expect shown(pulled) == before or (problem == :unconfirmed and shown(pulled) == after)
+        expect shown_bytes(pulled) == before
+          or (problem == :unconfirmed and shown_bytes(pulled) == after)
         calls += 1
         continue
       }
@@ -142,30 +144,32 @@ test "a pull during any call shows all of a tap's changes or none" (taps: Taps, 
       break
     }
 
-    expect shown(card) == after
+    expect shown_bytes(card) == after
     before = after
   }
 }
 
-test "a tap reads its own changes, and the card doesn't show them yet" with Chip = formatted() {
+test "a tap reads its own changes, and the card doesn't show them yet"
+    with Chip = card_with_volume() {
   var volume = open()
   volume.write(15, [200, 201])
   expect volume.read(14, 4) == [14, 200, 201, 17]
   expect open().read(14, 4) == [14, 15, 16, 17]
 }
 
-test "a tap that changes nothing needs no allowance" with Chip = formatted() {
+test "a tap that changes nothing needs no allowance" with Chip = card_with_volume() {
   expect apply([fill(5, 1, 5)], 0).writes == 0
 }
 
-test "an update is refused untouched if it's one write over the allowance" with Chip = formatted() {
+test "an update is refused untouched if it's one write over the allowance"
+    with Chip = card_with_volume() {
   writes = Chip.writes
   expect apply([fill(0, 64, 255)], 5) fails :over_allowance(Shortage { needed: 6, available: 5 })
   expect Chip.writes == writes
   expect apply([fill(0, 64, 255)], 6).writes == 6 and Chip.writes == writes + 6
 }
 
-test "an update is refused untouched if it's one spare page short" with Chip = formatted() {
+test "an update is refused untouched if it's one spare page short" with Chip = card_with_volume() {
   writes = Chip.writes
   expect apply([fill(0, 256, 255)]) fails :too_few_spare_pages(Shortage {
     needed: 17,
@@ -179,43 +183,46 @@ test "an update is refused untouched if it's one spare page short" with Chip = f
   expect open().read(239, 2) == [1, 240]
 }
 
-test "of two taps that overlap, the one that commits second is refused" with Chip = formatted() {
+test "of two taps that overlap, the one that commits second is refused"
+    with Chip = card_with_volume() {
   var slow = open()
   slow.write(0, List.filled(16, u8(1)))
   _ = apply([fill(32, 16, 2)])
   expect slow.commit(99) fails :card_changed
-  expect open().read(0, 320) == changed(first_contents(), [fill(32, 16, 2)])
+  expect open().read(0, 320) == after_changes(starting_bytes(), [fill(32, 16, 2)])
 }
 
 test "a card that's pulled while it's erased never goes back to an older state" {
-  var card = formatted()
+  var card = card_with_volume()
   for tap in 0..each(1, 2) {
     _ = with Chip = edit card { apply([fill(0, 16, u8(tap))]) }
   }
 
-  before = shown(card)
-  card.pull_after(each(0..5), each(tears))
+  before = shown_bytes(card)
+  card.pull_after(each(0..5), each(small_page_tears))
   with Chip = edit card { erase() } catch problem {
-    expect shown(card) == before or (problem == :unconfirmed and shown(card) is none)
+    expect shown_bytes(card) == before or (problem == :unconfirmed and shown_bytes(card) is none)
     return
   }
 
-  expect shown(card) is none
+  expect shown_bytes(card) is none
 }
 
-test "a few bytes ride in the root, and stay there over later taps" with Chip = formatted() {
+test "a few bytes ride in the root, and stay there over later taps" with Chip = card_with_volume() {
   expect apply([fill(3, 1, 200)], 1) == Outcome { writes: 1, copied: [] }
   expect apply([fill(300, 1, 201)], 1) == Outcome { writes: 1, copied: [] }
   expect apply([fill(3, 1, 202)], 1) == Outcome { writes: 1, copied: [] }
-  expect open().read(0, 320) == changed(first_contents(), [fill(3, 1, 202), fill(300, 1, 201)])
+  expect open().read(0, 320)
+    == after_changes(starting_bytes(), [fill(3, 1, 202), fill(300, 1, 201)])
 }
 
-test "a byte that's put back gives up its patch" with Chip = formatted() {
+test "a byte that's put back gives up its patch" with Chip = card_with_volume() {
   _ = apply([fill(3, 1, 200)])
   expect apply([fill(3, 1, 3)]).writes == 1 and open().root.patches == []
 }
 
-test "a copied page's new home rides in the root, until the root is full" with Chip = formatted() {
+test "a copied page's new home rides in the root, until the root is full"
+    with Chip = card_with_volume() {
   expect apply([fill(0, 16, 200)]).copied == [0]
   expect apply([fill(16, 16, 200)]).copied == [1]
   expect apply([fill(32, 16, 200)]).copied == [2, 20]
@@ -223,24 +230,24 @@ test "a copied page's new home rides in the root, until the root is full" with C
 }
 
 // The root has room for two patches, and the first two taps fill it with their pages' new homes.
-test "a page that goes back to its old home makes room in the root" with Chip = formatted() {
+test "a page that goes back to its old home makes room in the root" with Chip = card_with_volume() {
   earlier = [fill(0, 16, 200), fill(16, 16, 200)]
   for change in earlier { _ = apply([change]) }
 
   changes = [fill(16, 16, 201), fill(300, 1, 202)]
   expect apply(changes, 2) == Outcome { writes: 2, copied: [1] }
-  expect open().read(0, 320) == changed(changed(first_contents(), earlier), changes)
+  expect open().read(0, 320) == after_changes(after_changes(starting_bytes(), earlier), changes)
 }
 
 test "a patch outside the volume is damage" {
   patch = each(Patch { page: 22, offset: 0, value: 0 }, Patch { page: 0, offset: 16, value: 0 })
   root = Root { generation: 1, data_pages: 20, map_homes: [22, 23], patches: [patch] }
-  expect shown(with_page(formatted(), 1, root.encode(small))) fails :damaged
+  expect shown_bytes(with_page(card_with_volume(), 1, root.encode(small))) fails :damaged
 }
 
 // A root that lacks only one bit could be finished by the start of any later write to its page.
 test "a nearly whole root can't come back once its spare pages have been reused" {
-  var first = formatted()
+  var first = card_with_volume()
   _ = with Chip = edit first { apply([fill(0, 16, 201)]) }
   whole_root = copy first.memory[16..32]
   var torn_root = copy whole_root
@@ -251,17 +258,17 @@ test "a nearly whole root can't come back once its spare pages have been reused"
   _ = with Chip = edit card { apply([fill(32, 16, 202)]) } catch _ {
     if card.memory[16..32] == torn_root {
       card.present()
-      expect shown(with_page(card, 1, whole_root)) == shown(first)
+      expect shown_bytes(with_page(card, 1, whole_root)) == shown_bytes(first)
     }
 
     return
   }
 
-  expect shown(card) == changed(first_contents(), [fill(32, 16, 202)])
+  expect shown_bytes(card) == after_changes(starting_bytes(), [fill(32, 16, 202)])
 }
 
 test "a nearly whole root can't come back over a format that was pulled" {
-  var first = formatted()
+  var first = card_with_volume()
   page = each(0, 1)
   if page == 1 {
     _ = with Chip = edit first { apply([fill(0, 1, 201)]) }
@@ -277,12 +284,12 @@ test "a nearly whole root can't come back over a format that was pulled" {
 
   card.present()
   if card.memory[page * 16..(page + 1) * 16] == torn_root {
-    expect shown(with_page(card, page, whole_root)) == shown(first)
+    expect shown_bytes(with_page(card, page, whole_root)) == shown_bytes(first)
   }
 }
 
 test "clearing a torn root counts against the allowance, and only a copy needs it" {
-  with Chip = with_page(formatted(), 1, List.filled(16, u8(7))) {
+  with Chip = with_page(card_with_volume(), 1, List.filled(16, u8(7))) {
     expect apply([fill(0, 16, 200)], 2) fails :over_allowance(Shortage { needed: 3, available: 2 })
     expect if each(true, false) {
       apply([fill(0, 16, 200)], 3).writes == 3

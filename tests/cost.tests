@@ -6,12 +6,13 @@ import tapcard { Folder, Tap, counter, cyclic, fixed }
 
 import ../chip { Chip, Geometry }
 import ../simulated { Card }
-import ./crew
+import ./crew { crew_card, filled, formatted }
 import ./earlier { earlier_card }
 
 const four_kilobytes = Geometry { page_size: 32, page_count: 128 }
 
-fn crew_folders() -> List<Folder> {
+// These fill more of the card than the files in crew.tests do.
+fn six_files() -> List<Folder> {
   [
     Folder { name: "route", files: [fixed("name", 1, 32), fixed("stops", 80, 16)] },
     Folder { name: "vehicle", files: [cyclic("checks", 64, 16)] },
@@ -19,9 +20,9 @@ fn crew_folders() -> List<Folder> {
   ]
 }
 
-fn crew_card() -> Card {
+fn six_file_card() -> Card {
   var card = Card.new(four_kilobytes)
-  _ = with Chip = edit card { tapcard.format(crew_folders(), 8) }
+  _ = with Chip = edit card { tapcard.format(six_files(), 8) }
   card
 }
 
@@ -45,16 +46,16 @@ fn everyday_taps(count: Size) -> List<Size> {
 
 test "the file system's own records take under 8% of the card"
     with Chip = Card.new(four_kilobytes) {
-  space = tapcard.format(crew_folders(), 8)
+  space = tapcard.format(six_files(), 8)
   expect space.file_bytes == 3544 and space.spare_pages == 8
   expect space.overhead_bytes * 100 < 8 * 4096
 }
 
-test "an everyday tap averages under 2.25 writes" with Chip = crew_card() {
+test "an everyday tap averages under 2.25 writes" with Chip = six_file_card() {
   expect everyday_taps(1000).sum() < 2250
 }
 
-test "small edits from long ago don't make later taps dearer" with Chip = crew_card() {
+test "small edits from long ago don't make later taps dearer" with Chip = six_file_card() {
   for stop in 0..80 by 2 {
     _ = tapcard.update(
       5,
@@ -70,11 +71,9 @@ fn trips(allowance: Size) -> List<Size> {
   List.filled_by(100, _ => tapcard.update(allowance, (edit tap) => tap.add("crew/trips", 1)).writes)
 }
 
-test "a trip that needs 3 writes takes at most 5" with Chip = crew.crew_card() {
+test "a trip that needs 3 writes takes at most 5" with Chip = crew_card() {
   _ = tapcard.update(1, (edit tap) => {
-    for stop in 0..=48 by 8 {
-      tap.write("route/stops", stop, [200] + crew.filled(15, 1 + stop))
-    }
+    for stop in 0..=48 by 8 { tap.write("route/stops", stop, [200] + filled(15, 1 + stop)) }
   })
 
   expect trips(0) fails :over_allowance(short) and short.needed == 3
@@ -85,9 +84,9 @@ test "a trip that needs 3 writes takes at most 5" with Chip = crew.crew_card() {
 
 test "a large commit record is tidied over many trips, and none is long" {
   files = [fixed("stops", 128, 256), counter("trips")]
-  with Chip = crew.formatted([Folder { name: "crew", files }], 256, 256) {
+  with Chip = formatted([Folder { name: "crew", files }], 256, 256) {
     for stop in 0..80 {
-      _ = tapcard.update(1, (edit tap) => tap.write("crew/stops", stop, [1] + crew.filled(255, 0)))
+      _ = tapcard.update(1, (edit tap) => tap.write("crew/stops", stop, [1] + filled(255, 0)))
     }
 
     writes = trips(99)
@@ -112,7 +111,7 @@ fn random_change(edit tap: Tap, edit rng: random.Rng) {
 
 test "whatever came before, counting a trip comes back to one write" (seed: u64) {
   var rng = random.new(seed)
-  with Chip = crew_card() {
+  with Chip = six_file_card() {
     for _ in 0..rng.below(60) {
       _ = tapcard.update(9, (edit tap) => random_change(edit tap, edit rng))
     }
@@ -144,7 +143,7 @@ test "on any card with room to tidy, a trip takes at most 5 writes, and comes ba
   files = [fixed("stops", stops, page_size), counter("trips")]
   with Chip = earlier_card([Folder { name: "crew", files }], page_size, 3 + rng.below(8)) {
     for _ in 0..rng.below(page_size) {
-      var record = crew.filled(page_size, 0)
+      var record = filled(page_size, 0)
       for _ in 0..=rng.below(2) { record[rng.below(page_size)] = 1 }
       write_untidily(rng.below(stops), record)
     }
@@ -163,7 +162,7 @@ fn sparse_record(edit rng: random.Rng) -> List<u8> {
 
 test "whatever came before, n pages fit in 2n + 2 writes" (seed: u64) {
   var rng = random.new(seed)
-  with Chip = crew_card() {
+  with Chip = six_file_card() {
     for _ in 0..60 {
       pages = 1 + rng.below(4)
       _ = tapcard.update(2 * pages + 2, (edit tap) => {
@@ -177,7 +176,7 @@ test "whatever came before, n pages fit in 2n + 2 writes" (seed: u64) {
 
 test "whatever came before, everyday taps fit in four writes and average under 2.25" (seed: u64) {
   var rng = random.new(seed)
-  with Chip = crew_card() {
+  with Chip = six_file_card() {
     for _ in 0..rng.below(60) {
       _ = tapcard.update(6, (edit tap) => random_change(edit tap, edit rng))
     }

@@ -46,10 +46,10 @@ fn card_with_counters(counters: Size, page_size: PageSize) -> Card {
   card
 }
 
-type Call = write | append | add
+type Change = write | append | add
 
-fn perform(edit tap: Tap, call: Call) {
-  match call {
+fn Change.make(self, edit tap: Tap) {
+  match self {
     :write => tap.write("crew/stops", 1, List.filled(70, u8(9)))
     :append => tap.append("crew/checks", List.filled(70, u8(9)))
     :add => tap.add("crew/0", 1)
@@ -63,11 +63,11 @@ fn contents(tap: Tap) -> (List<List<u8>>, List<List<u8>>, Int) {
 data Abandoned {}
 
 // Returns how many reads it takes to begin a tap and make these calls.
-fn reads_for(card: Card, calls: [Call]) -> Size {
+fn reads_for(card: Card, calls: [Change]) -> Size {
   var used = copy card
   _ = with Chip = edit used {
     tapcard.update(0, (edit tap) => {
-      for call in calls { perform(edit tap, call) }
+      for call in calls { call.make(edit tap) }
       fail Abandoned {}
     })
   } catch Abandoned(_) {}
@@ -77,12 +77,10 @@ fn reads_for(card: Card, calls: [Call]) -> Size {
 
 test "a call whose read fails has changed nothing, and can be left out or tried again" {
   card = card_with_counters(each(1, 9), each(16, 32))
-  call = each(Call.all)
+  call = each(Change.all)
   is_tried_again = each(false, true)
   expected = with Chip = copy card {
-    if is_tried_again {
-      _ = tapcard.update(99, (edit tap) => perform(edit tap, call))
-    }
+    if is_tried_again { _ = tapcard.update(99, (edit tap) => call.make(edit tap)) }
 
     tapcard.inspect(tap => contents(tap))
   }
@@ -92,9 +90,9 @@ test "a call whose read fails has changed nothing, and can be left out or tried 
   for failing_read in reads_for(card, []) + 1..=reads_for(card, [call]) {
     with Chip = Glitch.new(card, failing_read) {
       receipt = tapcard.update(99, (edit tap) => {
-        expect perform(edit tap, call) fails :pulled
+        expect call.make(edit tap) fails :pulled
         expect contents(tap) == before
-        if is_tried_again { perform(edit tap, call) }
+        if is_tried_again { call.make(edit tap) }
       })
 
       expect is_tried_again or (receipt.writes == 0 and receipt.staging.is_empty())

@@ -211,7 +211,7 @@ fn volume_bytes() -> List<u8> {
 
 // Makes a call that changes every byte of a new card's record or count. Returns how many pages it
 // was seen to change, plus the pages of the map that list those.
-fn pages_changed_by(file: File, slot: Size) -> Size {
+fn pages_reached_by(file: File, slot: Size) -> Size {
   path = "crew/{file.name}"
   before = volume_bytes()
   _ = tapcard.update(99, (edit tap) => match file.kind {
@@ -241,7 +241,7 @@ test "the least spare pages are the most that one call is seen to change, with t
     space = tapcard.format(crew(files), 0)
     for file in files {
       slots = if file.kind is :fixed(records) | :cyclic(records) { records.count } else { 1 }
-      for slot in 0..slots { least = max(least, pages_changed_by(file, slot)) }
+      for slot in 0..slots { least = max(least, pages_reached_by(file, slot)) }
     }
 
     space.spare_pages

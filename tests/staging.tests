@@ -13,19 +13,19 @@ fn page_of(card: Card, page: Size) -> List<u8> {
 }
 
 // A card, and what its volume should hold.
-type Trial { card: Card, contents: List<u8>, generation: u8 = 0, is_torn: Bool = false }
+type VolumeTrial { card: Card, contents: List<u8>, generation: u8 = 0, is_torn: Bool = false }
 
-fn Trial.new(page_size: Size, data_pages: Size, spares: Size) -> Trial {
+fn VolumeTrial.new(page_size: Size, data_pages: Size, spares: Size) -> VolumeTrial {
   page_count = 2 + data_pages + data_pages.ceil_div(page_size) + spares
   var card = Card.new(Geometry { page_size, page_count })
   contents = List.filled(data_pages * page_size, u8(0))
   with Chip = edit card { volume.format(contents) }
-  Trial { card, contents }
+  VolumeTrial { card, contents }
 }
 
 // Returns the contents with changes to that many pages. Most are of a few bytes, and half are in
 // the first few pages, so that pages are changed again while their last move is still a patch.
-fn Trial.random_contents(self, edit rng: Rng, pages: Size) -> List<u8> {
+fn VolumeTrial.random_contents(self, edit rng: Rng, pages: Size) -> List<u8> {
   size = @card.geometry.page_size
   data_pages = @contents.size / size
   var wanted = copy @contents
@@ -40,7 +40,7 @@ fn Trial.random_contents(self, edit rng: Rng, pages: Size) -> List<u8> {
 }
 
 // Writes just the pages that differ, and returns how many writes that took.
-fn Trial.tap(edit self, wanted: List<u8>, allowance: Size) -> Size {
+fn VolumeTrial.tap(edit self, wanted: List<u8>, allowance: Size) -> Size {
   size = @card.geometry.page_size
   outcome = with Chip = edit @card {
     var opened = volume.open()
@@ -62,13 +62,13 @@ fn Trial.tap(edit self, wanted: List<u8>, allowance: Size) -> Size {
 }
 
 // Leaves the next commit record's page as a pulled tap might.
-fn Trial.tear(edit self) {
+fn VolumeTrial.tear(edit self) {
   noise = List.filled(@card.geometry.page_size, u8(7))
   with Chip = edit @card { Chip.write(1 - Int(@generation) % 2, noise) }
   @is_torn = true
 }
 
-fn Trial.root(self) -> Root {
+fn VolumeTrial.root(self) -> Root {
   root.decode(page_of(@card, Int(@generation) % 2), @card.geometry) else panic("it's whole")
 }
 
@@ -82,7 +82,7 @@ type Survey {
   spares: List<u8>,
 }
 
-fn Trial.survey(self, wanted: [u8]) -> Survey {
+fn VolumeTrial.survey(self, wanted: [u8]) -> Survey {
   size = @card.geometry.page_size
   current = @root()
   data_pages = Int(current.data_pages)
@@ -142,7 +142,7 @@ fn Survey.can_fit(self, room: Size, copied: List<Size>, candidates: [Size], coun
   false
 }
 
-fn Trial.fewest_writes(self, wanted: [u8]) -> Size {
+fn VolumeTrial.fewest_writes(self, wanted: [u8]) -> Size {
   survey = @survey(wanted)
   room = (survey.page_size - 7 - @root().map_homes.size) / 3
   map_pages = Set.of((survey.stale.keys() + survey.moved).map(page => survey.map_page(page)))
@@ -160,7 +160,7 @@ test "a tap needs just the writes of its cheapest set of pages, and makes at mos
 
   // The first is a card of 4 KB. They have room for 7, 2, 0 and 18 patches.
   (page_size, data_pages) = [(32, 114), (16, 20), (16, 100), (64, 6)][rng.below(4)]
-  var trial = Trial.new(page_size, data_pages, 8)
+  var trial = VolumeTrial.new(page_size, data_pages, 8)
   for _ in 0..30 {
     wanted = trial.random_contents(edit rng, 1 + rng.below(3))
     if wanted == trial.contents { continue }
@@ -181,7 +181,7 @@ test "n pages fit in 2n + 2 writes and 2n spares, on any card and after a torn r
   page_size = 16 << rng.below(5)
   most_data_pages = if page_size == 16 { 144 } else { 236 }
   data_pages = [1 + rng.below(12), 1 + rng.below(most_data_pages), most_data_pages][rng.below(3)]
-  var trial = Trial.new(page_size, data_pages, 2 * pages)
+  var trial = VolumeTrial.new(page_size, data_pages, 2 * pages)
   for _ in 0..30 {
     if rng.chance(0.3) { trial.tear() }
     count = 1 + rng.below(pages)
@@ -194,13 +194,13 @@ test "n pages fit in 2n + 2 writes and 2n spares, on any card and after a torn r
 
 // With no room for patches, each of the two pages takes its own map page along.
 test "the bound of 2n + 2 writes and 2n spares can't be any lower" {
-  var trial = Trial.new(16, 100, 4), wanted = copy trial.contents
+  var trial = VolumeTrial.new(16, 100, 4), wanted = copy trial.contents
   wanted[0] = 1
   wanted[1599] = 1
   trial.tear()
   expect trial.tap(wanted, 5) fails :over_allowance(_)
   expect trial.tap(wanted, 6) == 6
 
-  var short_of_spares = Trial.new(16, 100, 3)
+  var short_of_spares = VolumeTrial.new(16, 100, 3)
   expect short_of_spares.tap(wanted, 99) fails :too_few_spare_pages(_)
 }
