@@ -2,18 +2,18 @@
 
 import random { Rng }
 
-import tapcard { File, Folder, NewFile, Problem, Progress, Shortage }
+import tapcard { File, Folder, NewFile, Problem, Shortage }
 
 import ../chip { Chip, PageSize }
 import ../files/directory
 import ../files/layout { Layout }
 import ../simulated { Card }
-import ../storage/volume
 import ./earlier { earlier_card }
 import ./model {
-  Contents, Edit, after_step, first_contents, perform, random_edit, random_file, random_record,
-  random_tear, shown,
+  Contents, Edit, after_step, first_contents, perform_all, random_edit, random_file, random_record,
+  random_tear, shown, volume_pages,
 }
+import ./taps { load_under_way, tap_load }
 import ./wipe_model { wipe_once }
 
 // A card, and what each of its files should hold.
@@ -127,16 +127,7 @@ fn Trial.after(self, job: Job) -> List<Contents> {
   })
 }
 
-fn pages_left(card: Card) -> Size? {
-  with Chip = copy card { tapcard.load_status()?.pages_left }
-}
-
-fn tap_load(edit card: Card, job: Job, allowance: Size) -> Progress {
-  writes = card.writes
-  receipt = with Chip = edit card { tapcard.load(allowance, 7, job.files, job.leave) }
-  expect receipt.writes == card.writes - writes <= allowance
-  receipt.progress
-}
+fn pages_left(card: Card) -> Size? { load_under_way(card)?.pages_left }
 
 fn is_accepted_as_update(card: Card, job: Job, allowance: Size) -> Bool {
   _ = with Chip = copy card {
@@ -161,7 +152,7 @@ fn Trial.load_once(edit self, edit rng: Rng, job: Job) -> Bool {
     @card.pull_after(last_calls(edit rng, before, job, allowance), random_tear(edit rng))
   }
 
-  progress = tap_load(edit @card, job, allowance) catch Problem(problem) {
+  progress = tap_load(edit @card, job.files, allowance, job.leave) catch Problem(problem) {
     @card.present()
     if problem == :unconfirmed and pages_left(@card) is none and shown(@card) == @after(job) {
       @model = @after(job)
@@ -176,8 +167,13 @@ fn Trial.load_once(edit self, edit rng: Rng, job: Job) -> Bool {
         expect @card.writes == before.writes and short.available == allowance
         expect allowance < short.needed <= job.allowance
         var again = copy before
-        expect tap_load(edit again, job, short.needed - 1) fails Problem.over_allowance(_)
-        expect tap_load(edit again, job, short.needed) succeeds
+        expect tap_load(
+          edit again,
+          job.files,
+          short.needed - 1,
+          job.leave,
+        ) fails Problem.over_allowance(_)
+        expect tap_load(edit again, job.files, short.needed, job.leave) succeeds
       }
       :too_few_spare_pages(short) => {
         expect @card.writes == before.writes and left is none and job.spares > @spares()
@@ -214,20 +210,15 @@ fn Trial.load_once(edit self, edit rng: Rng, job: Job) -> Bool {
 // Most of a tap's calls are reads, so this chooses among its last few.
 fn last_calls(edit rng: Rng, card: Card, job: Job, allowance: Size) -> Size {
   var whole = copy card
-  _ = tap_load(edit whole, job, allowance) catch Problem(_) {}
+  _ = tap_load(edit whole, job.files, allowance, job.leave) catch Problem(_) {}
   calls = whole.reads + whole.writes - card.reads - card.writes
   calls - 1 - rng.below(min(calls, if rng.chance(0.5) { 1 } else { allowance + 2 }))
-}
-
-fn volume_pages() -> List<List<u8>> {
-  opened = volume.open()
-  opened.read(0, opened.size()).chunks(opened.geometry.page_size).map(page => copy page)
 }
 
 fn pages_changed_by(card: Card, change: Edit) -> Size {
   with Chip = copy card {
     before = volume_pages()
-    _ = tapcard.update(99, (edit tap) => perform(edit tap, [change]))
+    _ = tapcard.update(99, (edit tap) => perform_all(edit tap, [change]))
     after = volume_pages()
     List.filled_by(before.size, page => Int(before[page] != after[page])).sum()
   }
@@ -246,7 +237,7 @@ fn Trial.other_tap(edit self, edit rng: Rng, job: Job) {
   allowance = if is_in_job { 99 } else { 2 * pages_changed_by(@card, change) + 2 }
   if rng.chance(0.2) { @card.pull_after(10 + rng.below(10), random_tear(edit rng)) }
   _ = with Chip = edit @card {
-    tapcard.update(allowance, (edit tap) => perform(edit tap, [change]))
+    tapcard.update(allowance, (edit tap) => perform_all(edit tap, [change]))
   } catch problem {
     @card.present()
     expect problem is :pulled | :unconfirmed or (is_in_job and problem == :being_loaded(path))
@@ -332,7 +323,7 @@ test "a load with its usual allowance finishes, whatever wipes come between its 
   own_pages = trial.own_pages(job)
   persistence = [0.5, 1.0, 1.0][rng.below(3)]
   var taps = 0
-  while tap_load(edit trial.card, job, job.allowance) != :done {
+  while tap_load(edit trial.card, job.files, job.allowance, job.leave) != :done {
     // Each tap writes at least one of the load's pages, and none has to be written a third time.
     taps += 1
     expect taps <= 2 * job.changed

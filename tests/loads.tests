@@ -8,20 +8,14 @@ import tapcard {
 
 import ../chip { Chip }
 import ../simulated { Card, Tear }
+import ./cards { with_memory }
 import ./crew { crew_card, crew_folders, filled, formatted, route, tears, update_to }
+import ./taps { check_and_trip, checked_load }
 
 fn shown_route() -> List<NewFile> {
   tapcard.inspect(tap => {
     ["route/name", "route/stops"].map(path => NewFile { path, records: tap.records(path) })
   })
-}
-
-// Makes one tap of route 101's load.
-fn tap_load() -> LoadReceipt {
-  writes = Chip.write.calls.size
-  receipt = tapcard.load(6, 7, route(101))
-  expect receipt.writes == Chip.write.calls.size - writes <= 6
-  receipt
 }
 
 test "a load that would be accepted as an update finishes in its tap" with Chip = crew_card() {
@@ -60,7 +54,7 @@ test "a load of the wrong files or records is refused, and writes nothing" with 
 
 test "a route trickles onto the card, and becomes current in its last tap" with Chip = crew_card() {
   var left = List<Size>()
-  while tap_load().progress is :pages_left(pages) {
+  while checked_load(route(101)) is :pages_left(pages) {
     writes = Chip.writes
     expect tapcard.load_status()
       == LoadStatus { id: 7, files: ["route/name", "route/stops"], pages_left: pages }
@@ -73,13 +67,6 @@ test "a route trickles onto the card, and becomes current in its last tap" with 
   expect tapcard.load(0, 7, route(101)) == LoadReceipt { writes: 0, progress: :done }
 }
 
-fn check_and_trip(number: Int) {
-  _ = tapcard.update(8, (edit tap) => {
-    tap.append("crew/checks", filled(20, number))
-    tap.add("crew/trips", 1)
-  })
-}
-
 fn has_checks_and_trips(count: Size) -> Bool {
   tapcard.inspect(tap => (tap.records("crew/checks"), tap.count("crew/trips")))
     == (List.filled_by(count, index => filled(20, index + 1)), count)
@@ -87,8 +74,8 @@ fn has_checks_and_trips(count: Size) -> Bool {
 
 test "checks and trips go on between a load's taps" with Chip = crew_card() {
   var taps = 1
-  while tap_load().progress is not :done {
-    check_and_trip(taps)
+  while checked_load(route(101)) is not :done {
+    _ = check_and_trip(taps)
     taps += 1
   }
 
@@ -97,7 +84,7 @@ test "checks and trips go on between a load's taps" with Chip = crew_card() {
 
 test "another load is refused, but not this one with its files in another order"
     with Chip = crew_card() {
-  _ = tap_load()
+  _ = checked_load(route(101))
   var one_byte = route(101)
   one_byte[1].records[59][15] = 0
   writes = Chip.writes
@@ -111,7 +98,7 @@ test "another load is refused, but not this one with its files in another order"
 
 test "a load has to leave the least spare pages" with Chip = formatted(crew_folders(), 107) {
   writes = Chip.writes
-  expect tap_load() fails :too_few_spare_pages(Shortage { needed: 36, available: 30 })
+  expect checked_load(route(101)) fails :too_few_spare_pages(Shortage { needed: 36, available: 30 })
   expect Chip.writes == writes
 }
 
@@ -126,11 +113,14 @@ test "a reader can have a load leave more spare pages" with Chip = formatted(cre
 }
 
 test "on the smallest card where a load begins, no tap of one call is refused" {
-  with Chip = formatted(crew_folders(), 112) { expect tap_load() fails :too_few_spare_pages(_) }
+  with Chip = formatted(crew_folders(), 112) {
+    expect checked_load(route(101)) fails :too_few_spare_pages(_)
+  }
+
   with Chip = formatted(crew_folders(), 113) {
     var number = 0
     loop {
-      progress = tap_load().progress
+      progress = checked_load(route(101))
       for _ in 0..200 {
         number += 1
         _ = tapcard.update(99, (edit tap) => match number % 3 {
@@ -207,28 +197,28 @@ test "only the files that are being loaded refuse a write" with Chip = crew_card
 }
 
 test "an update is refused if a load begins or goes on inside it" with Chip = crew_card() {
-  if each(true, false) { _ = tap_load() }
+  if each(true, false) { _ = checked_load(route(101)) }
   expect tapcard.update(9, (edit tap) => {
-    _ = tap_load()
+    _ = checked_load(route(101))
     tap.write("route/stops", 3, filled(16, 9))
   }) fails :card_changed
 }
 
 test "erasing the card ends a load" with Chip = crew_card() {
-  _ = tap_load()
+  _ = checked_load(route(101))
   tapcard.erase()
   expect tapcard.load_status() fails :not_formatted
   expect tapcard.format(crew_folders(), 0).spare_pages == 51 and tapcard.load_status() is none
 }
 
-fn write_stop(index: Int) {
-  _ = tapcard.update(6, (edit tap) => tap.write("route/stops", index, filled(16, 9)))
+fn change_a_stop() {
+  _ = tapcard.update(6, (edit tap) => tap.write("route/stops", 3, filled(16, 9)))
 }
 
 test "a load stands in the way until it's cancelled" with Chip = crew_card() {
-  for _ in 0..2 { _ = tap_load() }
+  for _ in 0..2 { _ = checked_load(route(101)) }
   writes = Chip.writes
-  expect write_stop(3) fails :being_loaded("route/stops")
+  expect change_a_stop() fails :being_loaded("route/stops")
   expect tapcard.load(6, each(u32(8), u32(7)), route(151)) fails :another_load(7)
   expect tapcard.load(0, 7, route(101)) fails :over_allowance(Shortage { needed: 2, available: 0 })
   expect tapcard.cancel_load(0) fails :over_allowance(Shortage { needed: 1, available: 0 })
@@ -236,7 +226,7 @@ test "a load stands in the way until it's cancelled" with Chip = crew_card() {
 
   expect tapcard.cancel_load(6) == 1 and Chip.writes == writes + 1
   expect shown_route() == route(1) and tapcard.load_status() is none
-  write_stop(3)
+  change_a_stop()
   while tapcard.load(6, 8, route(151)).progress != :done {}
   expect shown_route() == route(151)
 }
@@ -296,9 +286,9 @@ test "a pull during any read or write of a load loses at most that tap's progres
 
         expect has_checks_and_trips(checks)
         var more = checks
-        while tap_load().progress != :done {
+        while checked_load(route(101)) != :done {
           more += 1
-          check_and_trip(more)
+          _ = check_and_trip(more)
         }
 
         expect shown_route() == route(101) and has_checks_and_trips(more)
@@ -307,11 +297,11 @@ test "a pull during any read or write of a load loses at most that tap's progres
       call += 1
     }
 
-    progress = with Chip = edit card { tap_load().progress }
+    progress = with Chip = edit card { checked_load(route(101)) }
     :pages_left(pages) = progress else break
     left = pages
     checks += 1
-    with Chip = edit card { check_and_trip(checks) }
+    _ = with Chip = edit card { check_and_trip(checks) }
   }
 }
 
@@ -334,7 +324,7 @@ test "a pull during a cancel leaves the old route, and all of the load or none" 
   card.present()
   with Chip = edit card {
     expect shown_route() == route(1) and tapcard.load_status()?.pages_left is none | some(22)
-    while tap_load().progress != :done {}
+    while checked_load(route(101)) != :done {}
     expect shown_route() == route(101)
   }
 }
@@ -350,7 +340,7 @@ test "a load clears a torn commit record before it writes any other page" {
     torn = pulled_during(card, calls - 1, :noise(1)) else panic("the tap has that many calls")
     with Chip = copy torn {
       earlier = Chip.write.calls.size
-      _ = tap_load()
+      _ = checked_load(route(101))
       first = Chip.write.calls[earlier].args
       expect first.page < 2 and first.bytes == filled(32, 0)
     }
@@ -367,7 +357,7 @@ fn with_damage(card: Card, offset: Size, bytes: [u8], at: Size, value: u8) -> Ca
 
   var memory = copy card.memory
   memory[page * 32 + at] = value
-  Card.from_memory(card.geometry, memory) else panic("the size is the same")
+  with_memory(card, memory)
 }
 
 test "a load whose plan is damaged can be cancelled, and its card can still be read" {
@@ -378,10 +368,10 @@ test "a load whose plan is damaged can be cancelled, and its card can still be r
     expect tapcard.load_status() fails :damaged
     expect check_and_trip(1) fails :damaged
     expect tapcard.wipe(99) fails :damaged
-    expect tap_load() fails problem
+    expect checked_load(route(101)) fails problem
       and problem == if at == 25 { Problem.another_load(7) } else { :damaged }
     expect shown_route() == route(1) and tapcard.cancel_load(1) == 1
-    check_and_trip(1)
+    _ = check_and_trip(1)
     expect tapcard.wipe(99).is_done
   }
 }
@@ -397,7 +387,7 @@ test "a load that has borrowed more pages than its files have isn't wiped" {
 
 test "a page that has gone wrong since an earlier tap wrote it is written again" {
   with Chip = with_damage(card_under_way(), 0, filled(16, 101) + filled(16, 102), 5, 0) {
-    while tap_load().progress != :done {}
+    while checked_load(route(101)) != :done {}
     expect shown_route() == route(101)
   }
 }

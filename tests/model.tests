@@ -7,6 +7,8 @@ import tapcard { File, Folder, Problem, Tap }
 
 import ../chip { Chip }
 import ../simulated { Card, Tear }
+import ../storage/volume
+import ./cards { with_memory }
 import ./earlier { earlier_card }
 
 pub type Contents = records(List<List<u8>>) | count(Int)
@@ -43,15 +45,19 @@ fn concat_three(first: [List<u8>], middle: List<u8>, last: [List<u8>]) -> List<L
   all
 }
 
+pub fn perform(edit tap: Tap, change: Edit) {
+  path = "crew/{change.file}"
+  match change.step {
+    :write(index, record) => tap.write(path, index, record)
+    :append(record) => tap.append(path, record)
+    :add(amount) => tap.add(path, amount)
+  }
+}
+
 // A count that would leave its range is refused, and the tap goes on.
-pub fn perform(edit tap: Tap, edits: [Edit]) {
-  for each in edits {
-    path = "crew/{each.file}"
-    match each.step {
-      :write(index, record) => tap.write(path, index, record)
-      :append(record) => tap.append(path, record)
-      :add(amount) => tap.add(path, amount) catch :count_out_of_range(_) {}
-    }
+pub fn perform_all(edit tap: Tap, edits: [Edit]) {
+  for change in edits {
+    perform(edit tap, change) catch :count_out_of_range(_) {}
   }
 }
 
@@ -70,6 +76,11 @@ pub fn shown(card: Card) -> List<Contents> {
   var again = copy card
   again.present()
   with Chip = edit again { tapcard.inspect(tap => contents_of(tap)) }
+}
+
+pub fn volume_pages() -> List<List<u8>> {
+  opened = volume.open()
+  opened.read(0, opened.size()).chunks(opened.geometry.page_size).map(page => copy page)
 }
 
 pub fn random_file(edit rng: Rng, name: Str) -> File {
@@ -147,7 +158,7 @@ fn check_tap(
 ) -> Problem? {
   writes_before = card.writes
   receipt = with Chip = edit card {
-    tapcard.update(allowance, (edit tap) => perform(edit tap, edits))
+    tapcard.update(allowance, (edit tap) => perform_all(edit tap, edits))
   } catch problem {
     expect card.writes - writes_before <= allowance
     match problem {
@@ -209,7 +220,7 @@ test "a tap reads its own changes to one file, and no change to any other" (seed
       _ = tapcard.update(99, (edit tap) => {
         for _ in 0..=rng.below(4) {
           each = random_edit(edit rng, files)
-          perform(edit tap, [each])
+          perform_all(edit tap, [each])
           after[each.file] = after_step(after[each.file], files[each.file], each.step)
           expect contents_of(tap) == after
           if after[each.file] is :records(records) {
@@ -232,7 +243,7 @@ pub fn random_taps(edit card: Card, edit rng: Rng, files: [File]) {
     edits = List.filled_by(1 + rng.below(4), _ => random_edit(edit rng, files))
     if rng.chance(0.3) { card.pull_after(8 + rng.below(12), random_tear(edit rng)) }
     _ = with Chip = edit card {
-      tapcard.update(99, (edit tap) => perform(edit tap, edits))
+      tapcard.update(99, (edit tap) => perform_all(edit tap, edits))
     } catch problem {
       expect problem is :pulled | :unconfirmed | :too_few_spare_pages(_)
     }
@@ -241,7 +252,7 @@ pub fn random_taps(edit card: Card, edit rng: Rng, files: [File]) {
   }
 }
 
-type Call = record_count | record(Int) | records | count | change(Step)
+type Call = record_count | record(Int) | records | count | change(Edit)
 
 // Returns what a call gives, or the problem that it fails with.
 fn answer(edit tap: Tap, path: Str, call: Call) -> Text {
@@ -251,9 +262,7 @@ fn answer(edit tap: Tap, path: Str, call: Call) -> Text {
       :record(index) => return codec.hex(tap.record(path, index))
       :records => return "{tap.records(path).map(record => codec.hex(record))}"
       :count => return "{tap.count(path)}"
-      :change(:write(index, record)) => tap.write(path, index, record)
-      :change(:append(record)) => tap.append(path, record)
-      :change(:add(amount)) => tap.add(path, amount)
+      :change(change) => perform(edit tap, change)
     }
 
     "done"
@@ -287,7 +296,7 @@ test "whatever happens to the card during a tap, a call is right or says so" (se
     random_taps(edit card, edit rng, files)
     each = random_edit(edit rng, files)
     path = "crew/{each.file}"
-    for call in [Call.record_count, :record(rng.below(3)), :records, :count, :change(each.step)] {
+    for call in [Call.record_count, :record(rng.below(3)), :records, :count, :change(each)] {
       given = answer_across(earlier, card, path, call)
       if given == "{Problem.card_changed}" {
         roots = 2 * card.geometry.page_size
@@ -316,12 +325,12 @@ test "a card with damaged bytes never causes a panic" (seed: u64) {
     memory[at] = u8(if rng.chance(0.5) { rng.below(8) } else { rng.below(256) })
     edits = List.filled_by(3, _ => random_edit(edit rng, files))
 
-    var damaged = Card.from_memory(card.geometry, memory) else panic("the size is the same")
+    var damaged = with_memory(card, memory)
     _ = with Chip = copy damaged { tapcard.wipe(9) } catch _ {}
     _ = with Chip = edit damaged {
       tapcard.update(9, (edit tap) => {
         if not tap.folders.is_empty() { _ = contents_of(tap) }
-        perform(edit tap, edits)
+        perform_all(edit tap, edits)
       })
     } catch _ {
       expect damaged.writes == 0

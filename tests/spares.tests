@@ -7,8 +7,8 @@ import tapcard { File, Folder, Shortage, Tap, counter, cyclic, fixed }
 
 import ../chip { Chip, Geometry, PageSize }
 import ../simulated { Card }
-import ../storage/volume
 import ./earlier { earlier_card }
+import ./model { volume_pages }
 
 fn crew(take files: List<File>) -> List<Folder> { [Folder { name: "crew", files }] }
 
@@ -204,28 +204,20 @@ test "whatever came before, a tap of one call is never refused for spare pages" 
   }
 }
 
-fn volume_bytes() -> List<u8> {
-  opened = volume.open()
-  opened.read(0, opened.size())
-}
-
 // Makes a call that changes every byte of a new card's record or count. Returns how many pages it
 // was seen to change, plus the pages of the map that list those.
 fn pages_reached_by(file: File, slot: Size) -> Size {
   path = "crew/{file.name}"
-  before = volume_bytes()
+  before = volume_pages()
   _ = tapcard.update(99, (edit tap) => match file.kind {
     :fixed(records) => tap.write(path, slot, List.filled(records.size, u8(0xff)))
     :cyclic(records) => tap.append(path, List.filled(records.size, u8(0xff)))
     :counter => tap.add(path, 0xffff_ffff)
   })
 
-  after = volume_bytes()
+  after = volume_pages()
   size = Chip.describe().page_size
-  pages = List.filled_by(before.size / size, page => page).filter(page => {
-    before[page * size..(page + 1) * size] != after[page * size..(page + 1) * size]
-  })
-
+  pages = List.filled_by(before.size, page => page).filter(page => before[page] != after[page])
   pages.size + Set.of(pages.map(page => page / size)).size
 }
 

@@ -6,11 +6,7 @@ import ../chip { Chip, Geometry }
 import ../simulated { Card }
 import ../storage/root { Root }
 import ../storage/volume
-
-fn page_of(card: Card, page: Size) -> List<u8> {
-  size = card.geometry.page_size
-  copy card.memory[page * size..(page + 1) * size]
-}
+import ./cards { page_of }
 
 // A card, and what its volume should hold.
 type VolumeTrial { card: Card, contents: List<u8>, generation: u8 = 0, is_torn: Bool = false }

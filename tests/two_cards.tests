@@ -6,8 +6,9 @@ import tapcard { File, Folder, Problem, Tap, counter }
 
 import ../chip { Chip, Geometry }
 import ../simulated { Card }
+import ./cards { with_memory }
 import ./crew { crew_card, crew_folders, filled, formatted, route, update_to }
-import ./model { Edit, random_card, random_edit, random_file, random_taps }
+import ./model { Edit, perform, random_card, random_edit, random_file, random_taps }
 
 // Until it counts a trip, this has the very same commit records as the crew's card.
 fn second_card(trips: Size) -> Card {
@@ -105,16 +106,7 @@ fn random_other(edit rng: Rng, card: Card, files: [File]) -> Card {
     if rng.chance(chance_of_change) { memory[at] = u8(rng.below(256)) }
   }
 
-  Card.from_memory(card.geometry, memory) else panic("the size is the same")
-}
-
-fn make(edit tap: Tap, change: Edit) {
-  path = "crew/{change.file}"
-  match change.step {
-    :write(index, record) => tap.write(path, index, record)
-    :append(record) => tap.append(path, record)
-    :add(amount) => tap.add(path, amount)
-  }
+  with_memory(card, memory)
 }
 
 // Opens an update on the card, and makes each edit with the card that's beside it at the reader.
@@ -124,7 +116,7 @@ fn update_from(edit card: Card, edits: [(Edit, Card)], is_lenient: Bool) -> Prob
   _ = with Chip = edit card {
     tapcard.update(99, (edit tap) => {
       for (change, at_reader) in edits {
-        with Chip = copy at_reader { make(edit tap, change) } catch problem {
+        with Chip = copy at_reader { perform(edit tap, change) } catch problem {
           if not (is_lenient and problem is :count_out_of_range(_) | :damaged) { fail problem }
         }
       }

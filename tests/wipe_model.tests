@@ -8,12 +8,10 @@ import ../chip { Chip }
 import ../simulated { Card }
 import ../storage/root as roots { Root }
 import ../storage/volume
+import ./cards { page_of }
 import ./crew { filled }
 import ./model { random_card, random_file, random_taps, random_tear, shown }
-
-fn page_of(card: Card, page: Size) -> List<u8> {
-  copy card.memory[page * card.geometry.page_size..(page + 1) * card.geometry.page_size]
-}
+import ./taps { tap_wipe }
 
 fn current_root(card: Card) -> Root {
   whole = [0, 1].filter_map(page => roots.decode(page_of(card, page), card.geometry))
@@ -62,23 +60,6 @@ fn leftovers(card: Card) -> Leftovers {
   Leftovers { stale: stale.size, stray }
 }
 
-// Makes one tap, which mustn't write zeros over zeros.
-fn tap_wipe(edit card: Card, allowance: Size) -> WipeReceipt {
-  zeros = filled(card.geometry.page_size, 0)
-  var is_zeros = List.filled_by(card.geometry.page_count, page => page_of(card, page) == zeros)
-  with Chip = edit card {
-    earlier = Chip.write.calls.size
-    receipt = tapcard.wipe(allowance)
-    expect receipt.writes == Chip.write.calls.size - earlier <= allowance
-    for call in Chip.write.calls[earlier..] {
-      expect not (is_zeros[call.args.page] and call.args.bytes == zeros)
-      is_zeros[call.args.page] = call.args.bytes == zeros
-    }
-
-    receipt
-  }
-}
-
 // Most of a tap's calls are reads, so this chooses among its last few.
 fn last_calls(edit rng: Rng, card: Card, allowance: Size) -> Size {
   var whole = copy card
@@ -124,7 +105,7 @@ pub fn wipe_once(
   }
 
   card.present()
-  expect shown(card) == shown(before) and current_root(card).mark == current_root(before).mark
+  expect current_root(card).mark == current_root(before).mark
   (was, now) = (leftovers(before), leftovers(card))
   if receipt.is_done {
     expect now.stale == 0 and now.stray.all(page => prepared.has(page))

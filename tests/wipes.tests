@@ -1,38 +1,13 @@
 // Wipes old records off a crew's card.
 
-import tapcard { Folder, LoadStatus, NewFile, Progress, Shortage, WipeReceipt, fixed }
+import tapcard { Folder, NewFile, Shortage, WipeReceipt, fixed }
 
 import ../chip { Chip, Geometry }
 import ../simulated { Card, Tear }
+import ./cards { with_memory }
 import ./crew { crew_card, crew_folders, filled, formatted, route, update_to }
 import ./earlier { earlier_card }
-import ./model { Contents, contents_of }
-
-// Returns what every file shows and the load that's under way, or none if the card isn't formatted.
-fn shown(card: Card) -> (List<Contents>, LoadStatus?)? {
-  with Chip = copy card {
-    (tapcard.inspect(tap => contents_of(tap)), tapcard.load_status())
-  } catch :not_formatted {
-    none
-  }
-}
-
-// Makes one tap of a wipe, which has to keep to its allowance and leave every file as it was.
-fn tap_wipe(edit card: Card, allowance: Size) -> WipeReceipt {
-  before = copy card
-  receipt = with Chip = edit card { tapcard.wipe(allowance) }
-  expect receipt.writes == card.writes - before.writes <= allowance
-  expect shown(card) == shown(before)
-  receipt
-}
-
-// Taps until the wipe is done, and returns how many taps that took.
-fn wipe_fully(edit card: Card, allowance: Size) -> Size {
-  var taps = 1
-  while not tap_wipe(edit card, allowance).is_done { taps += 1 }
-  expect tap_wipe(edit card, 0) == WipeReceipt { writes: 0, is_done: true }
-  taps
-}
+import ./taps { check_and_trip, tap_load, tap_wipe, wipe_fully, write_stop }
 
 test "an erased card is wiped to zeros, and can be formatted again" {
   var card = crew_card()
@@ -57,7 +32,7 @@ test "a new card is erased and wiped in one write for each page" {
 fn with_flipped_bits(card: Card, bytes: [Size]) -> Card {
   var memory = copy card.memory
   for at in bytes { memory[at] ^= 1 }
-  Card.from_memory(card.geometry, memory) else panic("the size is the same")
+  with_memory(card, memory)
 }
 
 fn expect_damaged(card: Card, allowance: Size) {
@@ -76,7 +51,7 @@ fn expect_erased_and_wiped(take card: Card) {
 test "a card with a wrong bit in each commit record isn't wiped until it's erased" {
   card = with_flipped_bits(crew_card(), [31, 63])
   expect_damaged(card, 6)
-  expect has_loaded(with_flipped_bits(card, [31, 63]), route(1))
+  expect shows(with_flipped_bits(card, [31, 63]), route(1))
   expect_erased_and_wiped(card)
 }
 
@@ -105,13 +80,6 @@ test "a card whose erase was pulled has to be erased again" {
   card.present()
   expect_damaged(card, 99)
   expect_erased_and_wiped(card)
-}
-
-// Returns how many writes the update took.
-fn write_stop(edit card: Card, record: [u8]) -> Size {
-  with Chip = edit card {
-    tapcard.update(99, (edit tap) => tap.write("route/stops", 3, record)).writes
-  }
 }
 
 test "a gate code that was replaced stays on the card until it's wiped" {
@@ -143,13 +111,7 @@ test "a route that was replaced is wiped in a few brief taps" {
 fn turns_done(edit card: Card, turns: Size, allowance: Size) -> List<Size> {
   var done = List<Size>()
   for turn in 1..=turns {
-    _ = with Chip = edit card {
-      tapcard.update(8, (edit tap) => {
-        tap.append("crew/checks", filled(20, 200 + turn))
-        tap.add("crew/trips", 1)
-      })
-    }
-
+    _ = with Chip = edit card { check_and_trip(200 + turn) }
     if tap_wipe(edit card, allowance).is_done { done.push(turn) }
   }
 
@@ -280,11 +242,7 @@ test "an earlier card with no spare page is refused once a record's page has to 
   expect card.writes == writes
 }
 
-fn tap_load(edit card: Card, files: [NewFile], allowance: Size = 6) -> Progress {
-  with Chip = edit card { tapcard.load(allowance, 7, files).progress }
-}
-
-fn has_loaded(card: Card, files: [NewFile]) -> Bool {
+fn shows(card: Card, files: [NewFile]) -> Bool {
   with Chip = copy card {
     tapcard.inspect(tap => files.all(file => tap.records(file.path) == file.records))
   }
@@ -301,7 +259,7 @@ test "a wipe clears the pages that a load has borrowed and not filled, and costs
     left.push(pages)
   }
 
-  expect left == [27, 22, 17, 12, 7, 2] and has_loaded(card, route(171))
+  expect left == [27, 22, 17, 12, 7, 2] and shows(card, route(171))
 }
 
 test "the pages of a load that was cancelled are wiped" {
@@ -349,7 +307,7 @@ test "a wipe clears a load's copy of a neighboring record that was replaced sinc
 
   _ = wipe_fully(edit card, 4)
   expect not card.memory.contains(filled(4, 238))
-  expect tap_load(edit card, files, 99) == :done and has_loaded(card, files)
+  expect tap_load(edit card, files, 99) == :done and shows(card, files)
 }
 
 // The wipe can't tell which of these pages are the shared ones, so it clears nearly all of them.
@@ -364,9 +322,9 @@ test "a load writes the pages that a wipe cleared again, within its usual allowa
   writes = card.writes
   expect tap_load(edit card, files, 1) fails :over_allowance(Shortage { needed: 2, available: 1 })
   expect card.writes == writes
-  expect tap_load(edit card, files) == :pages_left(0) and not has_loaded(card, files)
+  expect tap_load(edit card, files) == :pages_left(0) and not shows(card, files)
   expect tap_load(edit card, files) == :pages_left(0)
-  expect tap_load(edit card, files) == :done and has_loaded(card, files)
+  expect tap_load(edit card, files) == :done and shows(card, files)
 }
 
 test "a wipe that could set back a load with 0 pages left is refused until the load has ended" {
@@ -393,7 +351,7 @@ test "a load with 0 pages left refuses no wipe if its shared pages can be told f
   write_code(edit card, 0)
   _ = wipe_fully(edit card, 4)
   expect not card.memory.contains(filled(4, 238))
-  expect tap_load(edit card, files) == :done and has_loaded(card, files)
+  expect tap_load(edit card, files) == :done and shows(card, files)
 }
 
 // Only this load's first page could be either a shared one or its own.
@@ -406,7 +364,7 @@ test "a load with 0 pages left refuses no wipe if the pages in doubt are already
     _ = wipe_fully(edit card, 4)
   }
 
-  expect tap_load(edit card, files) == :done and has_loaded(card, files)
+  expect tap_load(edit card, files) == :done and shows(card, files)
 }
 
 // Returns new stops for the middle of both routes, which is far from any other file.
@@ -426,7 +384,7 @@ test "wipes cost a load nothing if it changes none of the pages that its files s
     _ = wipe_fully(edit card, 4)
   }
 
-  expect has_loaded(card, both_middles())
+  expect shows(card, both_middles())
 }
 
 // Makes one tap of a wipe, and returns whether it's done or was refused.
@@ -450,7 +408,7 @@ test "a load finishes though a reader wipes after each of its taps" {
   }
 
   _ = wipe_fully(edit card, 6)
-  expect has_loaded(card, files + [NewFile { path: "route/code", records: [filled(28, 238)] }])
+  expect shows(card, files + [NewFile { path: "route/code", records: [filled(28, 238)] }])
 }
 
 // The commit record has room for 82 patches, and each is for a page of its own.
