@@ -11,8 +11,9 @@ import ../simulated { Card }
 import ./earlier { earlier_card }
 import ./model {
   Contents, Edit, after_step, first_contents, perform_all, random_edit, random_file, random_record,
-  random_tear, shown, volume_pages,
+  shown, tap_edits, volume_pages,
 }
+import ./pulls { pull_at_random, rehearse }
 import ./taps { load_under_way, tap_load }
 import ./wipe_model { wipe_once }
 
@@ -149,7 +150,10 @@ fn Trial.load_once(edit self, edit rng: Rng, job: Job) -> Bool {
   left = pages_left(before)
   allowance = if rng.chance(0.3) { job.allowance } else { rng.below(12) }
   if rng.chance(0.3) {
-    @card.pull_after(last_calls(edit rng, before, job, allowance), random_tear(edit rng))
+    calls =
+      rehearse(@card, (edit same) => { _ = tap_load(edit same, job.files, allowance, job.leave) })
+
+    pull_at_random(edit @card, edit rng, calls)
   }
 
   progress = tap_load(edit @card, job.files, allowance, job.leave) catch Problem(problem) {
@@ -207,14 +211,6 @@ fn Trial.load_once(edit self, edit rng: Rng, job: Job) -> Bool {
   false
 }
 
-// Most of a tap's calls are reads, so this chooses among its last few.
-fn last_calls(edit rng: Rng, card: Card, job: Job, allowance: Size) -> Size {
-  var whole = copy card
-  _ = tap_load(edit whole, job.files, allowance, job.leave) catch Problem(_) {}
-  calls = whole.reads + whole.writes - card.reads - card.writes
-  calls - 1 - rng.below(min(calls, if rng.chance(0.5) { 1 } else { allowance + 2 }))
-}
-
 fn pages_changed_by(card: Card, change: Edit) -> Size {
   with Chip = copy card {
     before = volume_pages()
@@ -235,10 +231,12 @@ fn Trial.other_tap(edit self, edit rng: Rng, job: Job) {
   var after = copy @model
   after[change.file] = after_step(after[change.file], @files[change.file], change.step)
   allowance = if is_in_job { 99 } else { 2 * pages_changed_by(@card, change) + 2 }
-  if rng.chance(0.2) { @card.pull_after(10 + rng.below(10), random_tear(edit rng)) }
-  _ = with Chip = edit @card {
-    tapcard.update(allowance, (edit tap) => perform_all(edit tap, [change]))
-  } catch problem {
+  if rng.chance(0.2) {
+    calls = rehearse(@card, (edit same) => { _ = tap_edits(edit same, [change], allowance) })
+    pull_at_random(edit @card, edit rng, calls)
+  }
+
+  _ = tap_edits(edit @card, [change], allowance) catch problem {
     @card.present()
     expect problem is :pulled | :unconfirmed or (is_in_job and problem == :being_loaded(path))
     if problem == :unconfirmed and shown(@card) == after { @model = after }

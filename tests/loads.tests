@@ -10,7 +10,8 @@ import ../chip { Chip }
 import ../simulated { Card, Tear }
 import ./cards { with_memory }
 import ./crew { crew_card, crew_folders, filled, formatted, route, tears, update_to }
-import ./taps { check_and_trip, checked_load }
+import ./pulls { rehearse, tear_last_write }
+import ./taps { check_and_trip, checked_load, tap_load }
 
 fn shown_route() -> List<NewFile> {
   tapcard.inspect(tap => {
@@ -316,7 +317,11 @@ fn card_under_way() -> Card {
 
 test "a pull during a cancel leaves the old route, and all of the load or none" {
   var card = card_under_way()
-  card.pull_after(each(0..7), each(tears))
+  calls = rehearse(card, (edit same) => {
+    _ = with Chip = edit same { tapcard.cancel_load(1) }
+  })
+
+  card.pull_after(each(0..=calls.reads + calls.writes), each(tears))
   _ = with Chip = edit card { tapcard.cancel_load(1) } catch problem {
     expect problem is :pulled | :unconfirmed
   }
@@ -333,11 +338,8 @@ test "a pull during a cancel leaves the old route, and all of the load or none" 
 test "a load clears a torn commit record before it writes any other page" {
   var card = crew_card()
   loop {
-    // One less than the calls of a whole tap is its commit record.
-    var whole = copy card
-    progress = with Chip = edit whole { tapcard.load(6, 7, route(101)).progress }
-    calls = whole.reads + whole.writes - card.reads - card.writes
-    torn = pulled_during(card, calls - 1, :noise(1)) else panic("the tap has that many calls")
+    var torn = copy card
+    tear_last_write(edit torn, :noise(1), (edit same) => { _ = tap_load(edit same, route(101)) })
     with Chip = copy torn {
       earlier = Chip.write.calls.size
       _ = checked_load(route(101))
@@ -345,8 +347,7 @@ test "a load clears a torn commit record before it writes any other page" {
       expect first.page < 2 and first.bytes == filled(32, 0)
     }
 
-    if progress is :done { break }
-    card = whole
+    if tap_load(edit card, route(101)) is :done { break }
   }
 }
 

@@ -3,13 +3,14 @@
 import codec
 import random { Rng }
 
-import tapcard { File, Folder, Problem, Tap }
+import tapcard { File, Folder, Problem, Receipt, Tap }
 
 import ../chip { Chip }
-import ../simulated { Card, Tear }
+import ../simulated { Card }
 import ../storage/volume
 import ./cards { with_memory }
 import ./earlier { earlier_card }
+import ./pulls { pull_at_random, random_tear, rehearse }
 
 pub type Contents = records(List<List<u8>>) | count(Int)
 pub type Step = write(Int, List<u8>) | append(List<u8>) | add(Int)
@@ -58,6 +59,12 @@ pub fn perform(edit tap: Tap, change: Edit) {
 pub fn perform_all(edit tap: Tap, edits: [Edit]) {
   for change in edits {
     perform(edit tap, change) catch :count_out_of_range(_) {}
+  }
+}
+
+pub fn tap_edits(edit card: Card, edits: [Edit], allowance: Size) -> Receipt {
+  with Chip = edit card {
+    tapcard.update(allowance, (edit tap) => perform_all(edit tap, edits))
   }
 }
 
@@ -122,17 +129,6 @@ pub fn random_edit(edit rng: Rng, files: [File]) -> Edit {
   Edit { file, step }
 }
 
-pub fn random_tear(edit rng: Rng) -> Tear {
-  match rng.below(6) {
-    0 => :old_bytes
-    1 => :new_bytes
-    2 => :first_bytes(rng.below(16 << rng.below(5)))
-    3 => :erased
-    4 => :mixed_bits(rng.next())
-    else => :noise(rng.next())
-  }
-}
-
 // Returns the smallest card that holds the files and a few spare pages. If those are too few for
 // `format`, it's a card from before they were refused.
 pub fn random_card(edit rng: Rng, files: List<File>) -> Card {
@@ -157,9 +153,7 @@ fn check_tap(
   after: List<Contents>,
 ) -> Problem? {
   writes_before = card.writes
-  receipt = with Chip = edit card {
-    tapcard.update(allowance, (edit tap) => perform_all(edit tap, edits))
-  } catch problem {
+  receipt = tap_edits(edit card, edits, allowance) catch problem {
     expect card.writes - writes_before <= allowance
     match problem {
       :pulled => expect shown(card) == before
@@ -237,19 +231,40 @@ test "a tap reads its own changes to one file, and no change to any other" (seed
   }
 }
 
-// Makes a few taps, some of which are pulled or refused.
-pub fn random_taps(edit card: Card, edit rng: Rng, files: [File]) {
+// Makes a few taps, some of which are pulled or refused. Returns how many writes each pulled one
+// had begun.
+pub fn random_taps(edit card: Card, edit rng: Rng, files: [File]) -> List<Size> {
+  var writes_begun = List<Size>()
   for _ in 0..rng.below(6) {
     edits = List.filled_by(1 + rng.below(4), _ => random_edit(edit rng, files))
-    if rng.chance(0.3) { card.pull_after(8 + rng.below(12), random_tear(edit rng)) }
-    _ = with Chip = edit card {
-      tapcard.update(99, (edit tap) => perform_all(edit tap, edits))
-    } catch problem {
+    is_pulled = rng.chance(0.3)
+    if is_pulled {
+      calls = rehearse(card, (edit same) => { _ = tap_edits(edit same, edits, 99) })
+      pull_at_random(edit card, edit rng, calls)
+    }
+
+    writes = card.writes
+    _ = tap_edits(edit card, edits, 99) catch problem {
       expect problem is :pulled | :unconfirmed | :too_few_spare_pages(_)
     }
 
+    if is_pulled { writes_begun.push(card.writes - writes) }
     card.present()
   }
+
+  writes_begun
+}
+
+test "most of the random taps' pulls land in a write, and some in a read" {
+  var rng = random.new(1), writes_begun = List<Size>()
+  for _ in 0..300 {
+    files = List.filled_by(1 + rng.below(6), index => random_file(edit rng, "{index}"))
+    var card = random_card(edit rng, files)
+    writes_begun.extend(random_taps(edit card, edit rng, files))
+  }
+
+  percent_in_a_write = 100 * writes_begun.count(writes => writes > 0) / writes_begun.size
+  expect 50 <= percent_in_a_write <= 90
 }
 
 type Call = record_count | record(Int) | records | count | change(Edit)
@@ -293,7 +308,7 @@ test "whatever happens to the card during a tap, a call is right or says so" (se
   var card = random_card(edit rng, files)
   for _ in 0..10 {
     earlier = copy card
-    random_taps(edit card, edit rng, files)
+    _ = random_taps(edit card, edit rng, files)
     each = random_edit(edit rng, files)
     path = "crew/{each.file}"
     for call in [Call.record_count, :record(rng.below(3)), :records, :count, :change(each)] {

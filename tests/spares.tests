@@ -9,6 +9,7 @@ import ../chip { Chip, Geometry, PageSize }
 import ../simulated { Card }
 import ./earlier { earlier_card }
 import ./model { volume_pages }
+import ./pulls { pull_at_random, rehearse }
 
 fn crew(take files: List<File>) -> List<Folder> { [Folder { name: "crew", files }] }
 
@@ -176,6 +177,17 @@ fn changed(edit rng: Rng, take record: List<u8>, is_small: Bool) -> List<u8> {
   record
 }
 
+// Makes a tap of a few calls, which often has no allowance left for tidying. The same seed makes
+// the same tap.
+fn seeded_tap(edit card: Card, seed: u64, files: [File]) {
+  var rng = random.new(seed)
+  _ = with Chip = edit card {
+    tapcard.update(1 + rng.below(8), (edit tap) => {
+      for _ in 0..=rng.below(3) { random_call(edit tap, edit rng, files) }
+    })
+  }
+}
+
 test "whatever came before, a tap of one call is never refused for spare pages" (seed: u64) {
   set_time_limit(120s)
   var rng = random.new(seed)
@@ -183,13 +195,14 @@ test "whatever came before, a tap of one call is never refused for spare pages" 
   files = random_files(edit rng, page_size)
   var card = smallest_card(crew(files), page_size, 0)
   for _ in 0..60 {
-    // This tap may be pulled or refused, and often has no allowance left for tidying.
-    if rng.chance(0.4) { card.pull_after(8 + rng.below(20), :noise(rng.next())) }
-    _ = with Chip = edit card {
-      tapcard.update(1 + rng.below(8), (edit tap) => {
-        for _ in 0..=rng.below(3) { random_call(edit tap, edit rng, files) }
-      })
-    } catch problem {
+    // This tap may be pulled or refused.
+    tap_seed = rng.next()
+    if rng.chance(0.4) {
+      calls = rehearse(card, (edit same) => seeded_tap(edit same, tap_seed, files))
+      pull_at_random(edit card, edit rng, calls)
+    }
+
+    seeded_tap(edit card, tap_seed, files) catch problem {
       expect problem is :pulled | :unconfirmed | :over_allowance(_) | :too_few_spare_pages(_)
     }
 

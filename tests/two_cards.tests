@@ -96,7 +96,7 @@ test "a card of another size isn't read as if it were this one" with Chip = crew
 fn random_other(edit rng: Rng, card: Card, files: [File]) -> Card {
   if rng.chance(0.4) {
     var other = if rng.chance(0.5) { copy card } else { random_card(edit rng, copy files) }
-    random_taps(edit other, edit rng, files)
+    _ = random_taps(edit other, edit rng, files)
     return other
   }
 
@@ -136,7 +136,7 @@ test "whichever cards its edits read, an update does just what it would alone, o
   files = List.filled_by(1 + rng.below(6), index => random_file(edit rng, "{index}"))
   var card = random_card(edit rng, files)
   for _ in 0..10 {
-    random_taps(edit card, edit rng, files)
+    _ = random_taps(edit card, edit rng, files)
     edits = List.filled_by(1 + rng.below(4), _ => {
       at_reader = if rng.chance(0.5) { copy card } else { random_other(edit rng, card, files) }
       (random_edit(edit rng, files), at_reader)

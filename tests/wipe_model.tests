@@ -10,7 +10,8 @@ import ../storage/root as roots { Root }
 import ../storage/volume
 import ./cards { page_of }
 import ./crew { filled }
-import ./model { random_card, random_file, random_taps, random_tear, shown }
+import ./model { random_card, random_file, random_taps, shown }
+import ./pulls { pull_at_random, rehearse }
 import ./taps { tap_wipe }
 
 fn current_root(card: Card) -> Root {
@@ -60,12 +61,12 @@ fn leftovers(card: Card) -> Leftovers {
   Leftovers { stale: stale.size, stray }
 }
 
-// Most of a tap's calls are reads, so this chooses among its last few.
-fn last_calls(edit rng: Rng, card: Card, allowance: Size) -> Size {
-  var whole = copy card
-  _ = with Chip = edit whole { tapcard.wipe(allowance) } catch _ {}
-  calls = whole.reads + whole.writes - card.reads - card.writes
-  calls - 1 - rng.below(min(calls, whole.writes - card.writes + 2))
+fn pull_next_wipe(edit card: Card, edit rng: Rng, allowance: Size) {
+  calls = rehearse(card, (edit same) => {
+    _ = with Chip = edit same { tapcard.wipe(allowance) }
+  })
+
+  pull_at_random(edit card, edit rng, calls)
 }
 
 // Makes one tap of a wipe, which may be pulled or refused. Returns whether it's done, or has to
@@ -79,10 +80,7 @@ pub fn wipe_once(
 ) -> Bool {
   before = copy card
   allowance = [0, 1, 2, 3, 4, 4, 4, 9, 99][rng.below(9)]
-  if rng.chance(0.3) {
-    card.pull_after(last_calls(edit rng, before, allowance), random_tear(edit rng))
-  }
-
+  if rng.chance(0.3) { pull_next_wipe(edit card, edit rng, allowance) }
   receipt = tap_wipe(edit card, allowance) catch Problem(problem) {
     card.present()
     expect shown(card) == shown(before) and current_root(card).mark == current_root(before).mark
@@ -125,7 +123,7 @@ test "a wipe leaves only what the files show, whatever came before and wherever 
   files = List.filled_by(1 + rng.below(6), index => random_file(edit rng, "{index}"))
   var card = random_card(edit rng, files)
   for _ in 0..8 {
-    random_taps(edit card, edit rng, files)
+    _ = random_taps(edit card, edit rng, files)
 
     // Other taps often come before the wipe is done.
     while not wipe_once(edit card, edit rng) and rng.chance(0.9) {}
@@ -136,13 +134,10 @@ test "a pull while an erased card is wiped doesn't bring its files back" (seed: 
   var rng = random.new(seed)
   files = [random_file(edit rng, "0")]
   var card = random_card(edit rng, files)
-  random_taps(edit card, edit rng, files)
+  _ = random_taps(edit card, edit rng, files)
   with Chip = edit card { tapcard.erase() }
   loop {
-    if rng.chance(0.5) {
-      card.pull_after(last_calls(edit rng, card, 4), random_tear(edit rng))
-    }
-
+    if rng.chance(0.5) { pull_next_wipe(edit card, edit rng, 4) }
     is_done = tap_wipe(edit card, 4).is_done catch Problem.pulled { false }
     card.present()
     expect shown(card) fails :not_formatted
