@@ -49,6 +49,16 @@ fn tap_card(edit card: Card, job: Job) {
   Console.print("{job.title()}\n  {outcome}\n  now: {contents}")
 }
 
+// Tries the job on a copy of the card, to count its reads.
+fn reads_for(card: Card, job: Job) -> Size {
+  var stand_in = copy card
+  _ = with Chip = edit stand_in {
+    tapcard.update(allowance, (edit tap) => job.perform(edit tap))
+  }
+
+  stand_in.reads - card.reads
+}
+
 fn describe(receipt: Receipt) -> Text {
   ways = receipt.staging.map((path, staging) => "{path} by {staging.name.replace("_", " ")}")
   "{receipt.writes.with_noun("write", "writes")}: {ways.join(", ")}"
@@ -67,8 +77,8 @@ fn main() {
   tap_card(edit card, :count_trip)
   for finding in ["tyres ok", "brakes ok", "lamp out"] { tap_card(edit card, :log_check(finding)) }
 
-  // Ten reads come first, so the card leaves during the first of this tap's two writes.
-  card.pull_after(10, :noise(1))
+  // A tap's reads all come first, so the card leaves during the first of this one's two writes.
+  card.pull_after(reads_for(card, :log_check("lamp mended")), :noise(1))
   tap_card(edit card, :log_check("lamp mended"))
   tap_card(edit card, :log_check("lamp mended"))
   tap_card(edit card, :replace_route)
