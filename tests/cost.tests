@@ -26,7 +26,7 @@ fn six_file_card() -> Card {
   card
 }
 
-fn count_trip(edit tap: Tap) {
+fn add_to_both_counters(edit tap: Tap) {
   tap.add("trips/today", 1)
   tap.add("trips/total", 1)
 }
@@ -37,7 +37,7 @@ fn everyday_taps(count: Size) -> List<Size> {
   List.filled_by(count, _ => {
     receipt = tapcard.update(4, (edit tap) => {
       tap.append("vehicle/checks", rng.bytes(16))
-      count_trip(edit tap)
+      add_to_both_counters(edit tap)
     })
 
     receipt.writes
@@ -116,7 +116,10 @@ test "whatever came before, counting a trip comes back to one write" (seed: u64)
       _ = tapcard.update(9, (edit tap) => random_change(edit tap, edit rng))
     }
 
-    writes = List.filled_by(20, _ => tapcard.update(4, (edit tap) => count_trip(edit tap)).writes)
+    writes = List.filled_by(
+      20,
+      _ => tapcard.update(4, (edit tap) => add_to_both_counters(edit tap)).writes,
+    )
     expect writes[10..] == List.filled(10, 1)
   }
 }

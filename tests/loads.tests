@@ -205,6 +205,27 @@ test "an update is refused if a load begins or goes on inside it" with Chip = cr
   }) fails :card_changed
 }
 
+fn count_trip_and_cancel() {
+  _ = tapcard.update(99, (edit tap) => {
+    tap.add("crew/trips", 1)
+    _ = tapcard.cancel_load(1)
+  })
+}
+
+test "a cancel inside an update only changes the card under it by ending a load"
+    with Chip = crew_card() {
+  has_load = each(false, true)
+  if has_load {
+    _ = checked_load(route(101))
+    expect count_trip_and_cancel() fails :card_changed
+  } else {
+    expect count_trip_and_cancel() succeeds
+  }
+
+  expect tapcard.inspect(tap => tap.count("crew/trips")) == if has_load { 0 } else { 1 }
+  expect tapcard.load_status() is none
+}
+
 test "erasing the card ends a load" with Chip = crew_card() {
   _ = checked_load(route(101))
   tapcard.erase()

@@ -18,6 +18,10 @@ pub fn check_and_trip(value: Int) -> Size {
   receipt.writes
 }
 
+pub fn count_trip(edit card: Card) {
+  _ = with Chip = edit card { tapcard.update(99, (edit tap) => tap.add("crew/trips", 1)) }
+}
+
 // Replaces stop 3, and returns the writes.
 pub fn write_stop(edit card: Card, record: [u8]) -> Size {
   with Chip = edit card {

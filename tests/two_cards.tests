@@ -79,6 +79,23 @@ test "another card's full counter doesn't pass for this one's"
   }) fails :card_changed
 }
 
+test "another card's empty history doesn't pass for this one's" with Chip = crew_card() {
+  _ = tapcard.update(99, (edit tap) => {
+    for value in 1..=3 { tap.append("crew/checks", filled(20, value)) }
+    tap.append("crew/log", filled(8, 1))
+    tap.add("crew/trips", 16_843_009)
+  })
+
+  zeros = with_memory(crew_card(), filled(4096, 0))
+  writes = Chip.writes
+  expect tapcard.update(99, (edit tap) => {
+    with Chip = copy zeros { tap.append("crew/checks", filled(20, 4)) }
+    _ = tap.record("crew/checks", 1)
+  }) fails :card_changed
+
+  expect Chip.writes == writes
+}
+
 test "a card of another size isn't read as if it were this one" with Chip = crew_card() {
   (page_size, page_count) = each((16, 256), (64, 64), (32, 4))
   other = Card.new(Geometry { page_size, page_count })

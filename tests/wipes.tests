@@ -4,10 +4,12 @@ import tapcard { Folder, NewFile, Shortage, WipeReceipt, fixed }
 
 import ../chip { Chip, Geometry }
 import ../simulated { Card, Tear }
-import ./cards { with_memory }
+import ../storage/root
+import ./cards { page_of, with_memory }
 import ./crew { crew_card, crew_folders, filled, formatted, route, update_to }
 import ./earlier { earlier_card }
-import ./taps { check_and_trip, tap_load, tap_wipe, wipe_fully, write_stop }
+import ./pulls { tear_last_write }
+import ./taps { check_and_trip, count_trip, tap_load, tap_wipe, wipe_fully, write_stop }
 
 test "an erased card is wiped to zeros, and can be formatted again" {
   var card = crew_card()
@@ -173,6 +175,64 @@ test "an allowance of 1 clears the spares, and is only refused when a page has t
   expect card.writes == writes and wipe_fully(edit card, 2) == 2
 }
 
+// Returns the page and the bytes of each write, from the one with this number on.
+fn writes_since(first: Size) -> List<(Size, List<u8>)> {
+  Chip.write.calls[first..].map(call => (call.args.page, copy call.args.bytes))
+}
+
+test "a wipe clears a torn commit record before the spare page that it names" {
+  var card = crew_card()
+  _ = wipe_fully(edit card, 99)
+  tear_last_write(edit card, :noise(1), (edit same) => {
+    _ = write_stop(edit same, filled(16, 200))
+  })
+
+  expect shows(card, route(1))
+
+  first = Chip.write.calls.size
+  expect not tap_wipe(edit card, 1).is_done and writes_since(first) == [(0, filled(32, 0))]
+  expect card.memory.contains(filled(16, 200))
+  expect tap_wipe(edit card, 1).is_done and not card.memory.contains(filled(16, 200))
+}
+
+// The commit record takes the change, so a wipe has to move this stop's page.
+fn patch_stop_3(edit card: Card) { expect write_stop(edit card, [u8(200)] + filled(15, 4)) == 1 }
+
+test "a wipe clears a torn commit record before it moves a page" {
+  var card = crew_card()
+  _ = wipe_fully(edit card, 99)
+  patch_stop_3(edit card)
+  tear_last_write(edit card, :noise(1), (edit same) => count_trip(edit same))
+
+  before = copy card
+  first = Chip.write.calls.size
+  (allowance, writes, is_done) = each((2, 1, false), (3, 3, false), (99, 5, true))
+  expect tap_wipe(edit card, allowance) == WipeReceipt { writes, is_done }
+  written = writes_since(first)
+  expect written[0] == (1, filled(32, 0))
+  if allowance == 3 {
+    expect written[1].0 >= 2 and page_of(before, written[1].0) == filled(32, 0)
+    expect written[2].0 == 1 and root.decode(written[2].1, card.geometry) is not none
+  }
+}
+
+test "a wipe inside an update only changes the card under it by moving a page" {
+  var card = crew_card()
+  moves_a_page = each(false, true)
+  if moves_a_page { patch_stop_3(edit card) }
+  with Chip = edit card {
+    writes: Size? = tapcard.update(99, (edit tap) => {
+      tap.add("crew/trips", 1)
+      _ = tapcard.wipe(99)
+    }).writes catch :card_changed {
+      none
+    }
+
+    trips = tapcard.inspect(tap => tap.count("crew/trips"))
+    expect if moves_a_page { writes is none and trips == 0 } else { writes == 1 and trips == 1 }
+  }
+}
+
 fn append_check(edit card: Card, number: Int, allowance: Size) {
   _ = with Chip = edit card {
     tapcard.update(allowance, (edit tap) => tap.append("crew/checks", filled(20, 200 + number)))
@@ -327,6 +387,24 @@ test "a load writes the pages that a wipe cleared again, within its usual allowa
   expect tap_load(edit card, files) == :done and shows(card, files)
 }
 
+test "a load clears a torn commit record before it writes wiped pages again" {
+  var card = card_with_neighbors()
+  files = both_routes(12)
+  for left in [7, 2] { expect tap_load(edit card, files) == :pages_left(left) }
+  _ = wipe_fully(edit card, 6)
+  expect tap_load(edit card, files) == :pages_left(0)
+  tear_last_write(edit card, :noise(1), (edit same) => { _ = tap_load(edit same, files, 2) })
+
+  first = Chip.write.calls.size
+  expect tap_load(edit card, files, 2) fails :over_allowance(Shortage { needed: 3, available: 2 })
+  expect writes_since(first).is_empty()
+  expect tap_load(edit card, files, 3) == :pages_left(0)
+  expect writes_since(first).size == 3 and writes_since(first)[0] == (1, filled(32, 0))
+
+  while tap_load(edit card, files) != :done {}
+  expect shows(card, files)
+}
+
 test "a wipe that could set back a load with 0 pages left is refused until the load has ended" {
   var card = card_with_neighbors()
   files = both_routes(12)
@@ -385,6 +463,22 @@ test "wipes cost a load nothing if it changes none of the pages that its files s
   }
 
   expect shows(card, both_middles())
+}
+
+// An earlier version's wipe doesn't know that this load changes no shared page.
+test "a load that changes no shared page still writes again any that were cleared for shared ones" {
+  var card = card_with_neighbors()
+  var progress = tap_load(edit card, both_middles(), 3)
+  while progress is :pages_left(1..) { progress = tap_load(edit card, both_middles(), 2) }
+  expect progress == :pages_left(0)
+
+  var memory = copy card.memory
+  at = memory.find_bytes(filled(12, 5)) else panic("the load has written stop 4")
+  memory[at / 32 * 32..][..32].fill(0)
+
+  var cleared = with_memory(card, memory)
+  expect tap_load(edit cleared, both_middles(), 2) == :pages_left(0)
+  expect cleared.memory[64..] == card.memory[64..]
 }
 
 // Makes one tap of a wipe, and returns whether it's done or was refused.
