@@ -359,8 +359,8 @@ pub fn Tap.append(edit self, path: Str, record: [u8]) fails Problem uses Chip {
   :cyclic(area, at) = @place(path) else fail Problem.wrong_kind(path)
   if record.size != area.records.size { fail Problem.wrong_record_size(path, area.records.size) }
 
-  // With the position loaded first, nothing can fail between the two writes.
-  @volume.load(at, layout.position_size)
+  // With the position fetched first, nothing can fail between the two writes.
+  @volume.fetch(at, layout.position_size)
   order = @read_ring(area, at)
   @put(path, area.record_start(order.next_slot()), record)
   @put(path, at, order.after_append().position.le_bytes())
@@ -408,7 +408,7 @@ pub fn Tap.add(edit self, path: Str, amount: Int) fails Problem uses Chip {
   }
 
   :counter(at) = @place(path) else fail Problem.wrong_kind(path)
-  @volume.load(at, layout.counter_size)
+  @volume.fetch(at, layout.counter_size)
   count = @volume.read(at, layout.counter_size).load_le32(0)
   total = count_after(count, amount) else {
     @volume.check_is_current()

@@ -43,8 +43,8 @@ pub fn wipe(allowance: Size) -> WipeReceipt fails Problem uses Chip {
 
   proof image.kept_pages_show_the_same()
   tap = begin() catch :not_formatted { return volumes.wipe_blank(allowance) }
-  load_pages = tap.pages_of(tap.load_status()?.files else [])
+  file_pages = tap.pages_of(tap.load_status()?.files else [])
 
   // Counters and positions come before the directory, and their earlier values can stay.
-  (take tap.volume).wipe(tap.directory_start, load_pages, allowance)
+  (take tap.volume).wipe(tap.directory_start, file_pages, allowance)
 }

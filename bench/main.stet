@@ -6,12 +6,12 @@ import tapcard { File, Folder, NewFile, Tap, counter, cyclic, fixed }
 import tapcard/chip { Chip, Geometry }
 import tapcard/simulated { Card }
 
-type Load = check_and_trip(tapcard.RecordSize) | one_large_record | many_counters
+type Workload = check_and_trip(tapcard.RecordSize) | one_large_record | many_counters
 
 const large_record = 32_000
 const counters = 4000
 
-fn Load.files(self) -> List<File> {
+fn Workload.files(self) -> List<File> {
   match self {
     :check_and_trip(size) => [fixed("stops", 80, 16), cyclic("checks", 64, size), counter("trips")]
     :one_large_record => [fixed("all", 1, large_record)]
@@ -19,7 +19,7 @@ fn Load.files(self) -> List<File> {
   }
 }
 
-fn Load.perform(self, edit tap: Tap, edit rng: Rng) {
+fn Workload.perform(self, edit tap: Tap, edit rng: Rng) {
   match self {
     :check_and_trip(size) => {
       tap.append("crew/checks", rng.bytes(size))
@@ -30,23 +30,23 @@ fn Load.perform(self, edit tap: Tap, edit rng: Rng) {
   }
 }
 
-fn measure(load: Load, geometry: Geometry, taps: Size) {
+fn measure(workload: Workload, geometry: Geometry, taps: Size) {
   var card = Card.new(geometry), rng = random.new(1)
   _ = with Chip = edit card {
-    tapcard.format([Folder { name: "crew", files: load.files() }], 8)
+    tapcard.format([Folder { name: "crew", files: workload.files() }], 8)
   }
 
   (reads, writes) = (card.reads, card.writes)
   start = Clock.monotonic()
   with Chip = edit card {
     for _ in 0..taps {
-      _ = tapcard.update(256, (edit tap) => load.perform(edit tap, edit rng))
+      _ = tapcard.update(256, (edit tap) => workload.perform(edit tap, edit rng))
     }
   }
 
   micros = (Clock.monotonic() - start).micros()
   report(
-    "{card.memory.size / 1024} KB, {load}",
+    "{card.memory.size / 1024} KB, {workload}",
     card.writes - writes,
     card.reads - reads,
     micros,

@@ -109,7 +109,7 @@ fn Volume.stage(
   groups = @groups(patches, spares)
   copied = @choose_copies(groups, is_torn, allowance, spares.size)
   staging.assign_spares(groups, copied, edit spares)
-  @load_pages(copied)
+  @fetch_pages(copied)
   @replace_pages(copied, spares, [], is_torn and not copied.is_empty())
   Outcome { writes: writes_for(copied.size, is_torn), copied }
 }
@@ -148,18 +148,18 @@ fn Volume.choose_copies(
   staging.tidied(groups, room, needed, limit).sorted()
 }
 
-fn Volume.load_pages(edit self, pages: [Size]) {
-  claim @only_loaded_since(old self)
+fn Volume.fetch_pages(edit self, pages: [Size]) {
+  claim @only_fetched_since(old self)
   claim every card: Image {
     if chip_holds(card) and (old self).has_read_from(card) { @has_read_from(card) }
   }
 
   claim if fails { fails Problem.pulled and Chip.read failed _ }
 
-  for page in pages { @load_page(page) }
+  for page in pages { @fetch_page(page) }
 }
 
-// Copies these loaded pages to spares, writes those that a load sets `aside`, and then writes the
+// Copies these fetched pages to spares, writes those that a load sets `aside`, and then writes the
 // next root.
 fn Volume.replace_pages(
   take self,
@@ -372,7 +372,7 @@ fn Volume.groups(self, patches: [Patch], spares: [u8]) -> List<Group> {
   groups
 }
 
-// Gives each of these loaded pages a spare for its home, in memory only.
+// Gives each of these fetched pages a spare for its home, in memory only.
 fn Volume.move_pages(edit self, pages: [Size], spares: [u8]) -> List<Staged> {
   proved require @are_spare(spares)
   claim result.size == pages.size <= spares.size

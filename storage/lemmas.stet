@@ -18,17 +18,23 @@ spec fn Volume.has_written(self, earlier: Volume, start: Int, bytes: [u8]) -> Bo
     }
 }
 
-// If the bytes' pages were all loaded, then writing to the drafts has written to the volume.
-proof fn drafts_hold_the_write(now: Volume, loaded: Volume, start: Size, bytes: [u8], card: Image) {
-  require now.has_written(loaded, start, bytes), loaded.has_loaded(start, bytes.size)
-  claim now.contents(card) == overwritten(loaded.contents(card), start, bytes)
+// If the bytes' pages were all fetched, then writing to the drafts has written to the volume.
+proof fn drafts_hold_the_write(
+  now: Volume,
+  fetched: Volume,
+  start: Size,
+  bytes: [u8],
+  card: Image,
+) {
+  require now.has_written(fetched, start, bytes), fetched.has_fetched(start, bytes.size)
+  claim now.contents(card) == overwritten(fetched.contents(card), start, bytes)
 }
 
-// Loading a page changes none of the volume's bytes.
-proof fn loading_keeps_bytes(now: Volume, earlier: Volume, card: Image) {
-  require now.only_loaded_since(earlier), now.has_read_from(card)
+// Fetching a page changes none of the volume's bytes.
+proof fn fetching_keeps_bytes(now: Volume, earlier: Volume, card: Image) {
+  require now.only_fetched_since(earlier), now.has_read_from(card)
 
-  about now.only_loaded_since(earlier), now.has_read_from(card)
+  about now.only_fetched_since(earlier), now.has_read_from(card)
   claim every page in 0..now.homes.size {
     every offset in 0..now.geometry.page_size {
       now.byte(card, page, offset) == earlier.byte(card, page, offset)

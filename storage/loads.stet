@@ -235,7 +235,7 @@ fn Volume.advance_load(
   pages_left = load.pages_left - count
   @root.mark = LoadMark { plan_home: load.plan_homes[0], pages_left: u8(pages_left) }
   staging.assign_spares(groups, copied, edit spares)
-  @load_pages(copied)
+  @fetch_pages(copied)
   @replace_pages(copied, spares, aside, is_torn)
   Step { writes: overhead + count, pages_left }
 }

@@ -29,7 +29,7 @@ spec fn Volume.is_stored_in(self, card: Image) -> Bool {
 }
 
 // These bytes are in memory, so reading or writing them can't fail.
-pub spec fn Volume.has_loaded(self, start: Int, size: Int) -> Bool {
+pub spec fn Volume.has_fetched(self, start: Int, size: Int) -> Bool {
   size == 0
     or every page in start / @geometry.page_size..(start + size).ceil_div(@geometry.page_size) {
       @drafts.has(page)
@@ -37,7 +37,7 @@ pub spec fn Volume.has_loaded(self, start: Int, size: Int) -> Bool {
 }
 
 // More pages may be in memory than were earlier, and nothing else has changed.
-pub spec fn Volume.only_loaded_since(self, earlier: Volume) -> Bool {
+pub spec fn Volume.only_fetched_since(self, earlier: Volume) -> Bool {
   @geometry == earlier.geometry
     and @root == earlier.root
     and @homes == earlier.homes

@@ -301,7 +301,7 @@ pub fn Volume.read(self, start: Size, size: Size) -> List<u8> {
   }
 
   claim if fails { fails Problem.pulled and Chip.read failed _ }
-  claim if fails { not @has_loaded(start, size) }
+  claim if fails { not @has_fetched(start, size) }
 
   claim before Chip.read(page, _) {
     any home in @homes { home == page }
@@ -330,8 +330,8 @@ pub fn Volume.read(self, start: Size, size: Size) -> List<u8> {
 }
 
 // Brings these bytes into memory, after which reading or writing them can't fail.
-pub fn Volume.load(edit self, start: Size, size: Size) {
-  claim @only_loaded_since(old self)
+pub fn Volume.fetch(edit self, start: Size, size: Size) {
+  claim @only_fetched_since(old self)
   claim every card: Image {
     if chip_holds(card) and (old self).is_open_on(card) {
       @is_open_on(card) and @contents(card) == (old self).contents(card)
@@ -342,8 +342,8 @@ pub fn Volume.load(edit self, start: Size, size: Size) {
     if chip_holds(card) and (old self).has_read_from(card) { @has_read_from(card) }
   }
 
-  claim if succeeds { @has_loaded(start, size) }
-  claim if fails { not (old self).has_loaded(start, size) }
+  claim if succeeds { @has_fetched(start, size) }
+  claim if fails { not (old self).has_fetched(start, size) }
   claim every card: Image {
     if fails and chip_holds(card) and card.geometry == @geometry {
       fails Problem.pulled and Chip.read failed _
@@ -352,9 +352,9 @@ pub fn Volume.load(edit self, start: Size, size: Size) {
 
   first_page = @first_page(start)
   end_page = @end_page(start, size)
-  prove @has_loaded(start, size) == every page in first_page..end_page { @drafts.has(page) }
+  prove @has_fetched(start, size) == every page in first_page..end_page { @drafts.has(page) }
   for page in first_page..end_page {
-    invariant @only_loaded_since(old self)
+    invariant @only_fetched_since(old self)
     invariant every card: Image {
       if chip_holds(card) and (old self).has_read_from(card) { @has_read_from(card) }
     }
@@ -362,9 +362,9 @@ pub fn Volume.load(edit self, start: Size, size: Size) {
     invariant every earlier in first_page..page { @drafts.has(earlier) }
 
     prove if (old @drafts).has(page) { @drafts.has(page) }
-    prove if (old self).has_loaded(start, size) { (old @drafts).has(page) }
+    prove if (old self).has_fetched(start, size) { (old @drafts).has(page) }
     if not @drafts.has(page) { @check_geometry() }
-    @load_page(page)
+    @fetch_page(page)
   }
 }
 
@@ -388,19 +388,19 @@ pub fn Volume.write(edit self, start: Size, bytes: [u8]) {
   }
 
   claim every page, _ in old @drafts { @drafts.has(page) }
-  claim if fails { not (old self).has_loaded(start, bytes.size) }
+  claim if fails { not (old self).has_fetched(start, bytes.size) }
   claim every card: Image {
     if fails and chip_holds(card) and card.geometry == @geometry {
       fails Problem.pulled and Chip.read failed _
     }
   }
 
-  @load(start, bytes.size)
-  spec loaded = self
+  @fetch(start, bytes.size)
+  spec fetched = self
   var done = 0
   for page in @first_page(start)..@end_page(start, bytes.size) {
     invariant done == max(0, min(bytes.size, page * @geometry.page_size - start))
-    invariant @has_written(loaded, start, bytes[..done])
+    invariant @has_written(fetched, start, bytes[..done])
 
     offset = start + done - page * @geometry.page_size
     part = bytes[done..].first_items(@geometry.page_size - offset)
@@ -409,9 +409,9 @@ pub fn Volume.write(edit self, start: Size, bytes: [u8]) {
   }
 
   prove every card: Image {
-    @contents(card) == overwritten(loaded.contents(card), start, bytes)
+    @contents(card) == overwritten(fetched.contents(card), start, bytes)
   } by {
-    drafts_hold_the_write(self, loaded, start, bytes, card)
+    drafts_hold_the_write(self, fetched, start, bytes, card)
   }
 }
 
@@ -423,8 +423,8 @@ fn Volume.end_page(self, start: Size, size: Size) -> Size {
   if size == 0 { @first_page(start) } else { (start + size).ceil_div(@geometry.page_size) }
 }
 
-fn Volume.load_page(edit self, page: Size) {
-  claim @only_loaded_since(old self)
+fn Volume.fetch_page(edit self, page: Size) {
+  claim @only_fetched_since(old self)
   claim every card: Image {
     if chip_holds(card) and (old self).has_read_from(card) { @has_read_from(card) }
   }
@@ -442,7 +442,7 @@ fn Volume.load_page(edit self, page: Size) {
 }
 
 fn Volume.draft(self, page: Size) -> edit Draft {
-  @drafts.get(page) else panic("the page was loaded")
+  @drafts.get(page) else panic("the page was fetched")
 }
 
 fn read_draft(page: Size, home: u8, root: Root, geometry: Geometry) -> Draft {

@@ -179,7 +179,7 @@ fn Volume.move_and_sweep(
   }
 
   proof image.kept_pages_show_the_same()
-  @load_pages(pages)
+  @fetch_pages(pages)
   spec opened = self
   moved = @move_pages(pages, spares)
 
