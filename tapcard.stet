@@ -71,8 +71,7 @@ pub fn erase() fails Problem uses Chip { volumes.erase() }
 
 // The card's files, during one tap. A call that fails leaves the tap as it was.
 //
-// A call checks that the card hasn't changed before it reports anything that it read there, even as
-// a refusal. An edit that succeeds reports nothing, and leaves that check to `update`.
+// The card can change under a tap. storage/checks.stet says what each call has to check.
 pub unique type Tap {
   volume: Volume,
   pub readonly folders: List<Folder>,
@@ -147,20 +146,41 @@ pub fn update<E>(allowance: Size, change: fn(edit Tap) fails E | Problem) -> Rec
 
   // An edit reads whichever card is nearest to it, which needn't be this one. So the pages that the
   // edits read are checked before they're committed, or given as the reason for a refusal.
+  var refusal: Problem? = none
   change(edit tap) catch Problem(problem) {
-    if problem is :count_out_of_range(_) | :no_such_record(_, _) | :damaged {
-      tap.volume.check_drafts()
-    }
-
-    fail problem
+    if not may_come_from_edited_pages(problem) { fail problem }
+    refusal = problem
   }
 
   tap.volume.check_drafts()
+  if refusal is some(problem) { fail problem }
+
   page_size = tap.volume.geometry.page_size
   outcome = (take tap.volume).commit(allowance)
   Receipt {
     writes: outcome.writes,
     staging: staging_by_file(tap.written, outcome.copied, page_size),
+  }
+}
+
+// Returns whether a call on a tap could fail so because of the bytes that an edit fetched. Every
+// problem is named, so that a new one has to be put on one side or the other.
+fn may_come_from_edited_pages(problem: Problem) -> Bool {
+  match problem {
+    // A count decides the first of these, and a history's position the other two.
+    :count_out_of_range(_) | :no_such_record(_, _) | :damaged => true
+
+    // These follow from a call's arguments, and from what the tap read as it began.
+    :no_such_file(_) | :wrong_kind(_) | :wrong_record_size(_, _) | :being_loaded(_) => false
+
+    // These already say that the card has gone or changed.
+    :pulled | :unconfirmed | :card_changed => false
+
+    // No call on a tap gives these.
+    :not_formatted | :already_formatted | :bad_name(_) | :duplicate_name(_) => false
+    :card_too_small(_) | :pages_too_small | :over_allowance(_) | :too_few_spare_pages(_) => false
+    :nothing_to_load | :repeated_file(_) | :wrong_record_count(_, _) => false
+    :another_load(_) | :cannot_track_load | :load_finishing(_) => false
   }
 }
 

@@ -57,9 +57,8 @@ pub fn Volume.commit(take self, allowance: Size) -> Outcome {
 
   proof image.kept_pages_show_the_same()
 
-  // If another tap has been committed since this one began, its pages would pass for spare ones.
   // This comes first, since a tap that seems to change nothing may have compared with stale bytes.
-  slots = @reread_slots()
+  is_torn = @check_before_writing().is_torn
 
   patches = @differences()
   if patches == @root.patches {
@@ -67,9 +66,7 @@ pub fn Volume.commit(take self, allowance: Size) -> Outcome {
     return Outcome { writes: 0, copied: [] }
   }
 
-  is_torn = slots.is_torn_after(@root)
-  in_use = if @read_load() is some(load) { @homes + load.pages() } else { @homes }
-  spares = spare_pages(in_use, @geometry)
+  spares = @free_pages(@read_load())
   @stage(patches, spares, is_torn, allowance)
 }
 
@@ -429,6 +426,11 @@ fn Volume.move_page(edit self, page: Size, home: u8) -> List<u8> {
   edit draft = @draft(page)
   draft.stored.copy_from(draft.wanted)
   draft.wanted
+}
+
+// Returns the spares that a commit may use, which are those that no load has taken.
+fn Volume.free_pages(self, load: Load?) -> List<u8> {
+  spare_pages(@homes + (load?.pages() else []), @geometry)
 }
 
 fn spare_pages(homes: [u8], geometry: Geometry) -> List<u8> {

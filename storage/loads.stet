@@ -163,7 +163,7 @@ fn Volume.plan_load(
   map_pages = Set.of(changed.map(page => page / @geometry.page_size)).size
   plan_pages = label.plan_pages(@geometry)
   needed = plan_pages + changed.size + max(leave_spares, map_pages)
-  spares = spare_pages(@homes, @geometry)
+  spares = @free_pages(none)
   if needed > spares.size {
     fail Problem.too_few_spare_pages(Shortage { needed, available: spares.size })
   }
@@ -205,13 +205,13 @@ fn Volume.advance_load(
   }
 
   proof image.kept_pages_show_the_same()
-  is_torn = @reread_slots().is_torn_after(@root)
+  is_torn = @check_before_writing().is_torn
   plan_pages = if @root.mark is none { load.plan.encode(load.plan_homes, @geometry) } else { [] }
 
   // A new mark can take a patch's room in the root, and then a page or two have to be copied.
   room = patch_room(@root.map_homes.size, @geometry.page_size, has_mark: true)
     else panic("the load was planned")
-  var spares = spare_pages(@homes + load.pages(), @geometry)
+  var spares = @free_pages(load)
   groups = @groups(@root.patches, spares)
   copied = staging.cheapest(groups, room)
   overhead = Int(is_torn) + copied.size + plan_pages.size + 1
@@ -288,7 +288,7 @@ fn Volume.refill_load(take self, wiped: [Staged], allowance: Size, writes_to_fin
   }
 
   proof image.kept_pages_show_the_same()
-  is_torn = @reread_slots().is_torn_after(@root)
+  is_torn = @check_before_writing().is_torn
   overhead = Int(is_torn) + 1
   count = min(wiped.size, allowance - overhead)
   if count < 1 {
@@ -320,7 +320,7 @@ fn Volume.finish_load(take self, under_way: Load?, changed: [Size], allowance: S
 
   proof image.kept_pages_show_the_same()
   load = under_way else return @commit(allowance)
-  is_torn = @reread_slots().is_torn_after(@root)
+  is_torn = @check_before_writing().is_torn
   spec opened = self
   var in_use = @homes + load.plan_homes
   for index, page in changed[..load.pages_done()] {

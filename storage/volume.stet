@@ -9,7 +9,7 @@
 // The old homes are spare from then on, so nothing ever has to be copied back. A few changed bytes
 // can skip the copy and stay in the root, as patches that are laid over a page when it's read.
 
-part commit, lemmas, loads, view, wipes
+part checks, commit, lemmas, loads, view, wipes
 
 import ../chip { Chip, Geometry }
 import ../problem { Problem, Shortage }
@@ -217,10 +217,6 @@ fn Slots.is_unformatted(self) -> Bool { not @pages.any(slot => slot is :whole(_)
 
 fn Slots.is_erased(self) -> Bool { @pages.all(slot => slot is :blank) }
 
-// A torn root may be only a bit short of whole, and another torn write could finish it. So it's
-// cleared before the spares that it names are reused.
-fn Slots.is_torn_after(self, root: Root) -> Bool { @pages[root.next_page()] is :torn }
-
 // Returns none if there's no root, or there are two and neither follows the other.
 fn Slots.current(self) -> Root? {
   match (@pages[0], @pages[1]) {
@@ -247,50 +243,6 @@ fn check_homes(homes: [u8], geometry: Geometry) {
 }
 
 pub fn Volume.size(self) -> Size { Int(@root.data_pages) * @geometry.page_size }
-
-// Fails if the card has another root by now. The volume's homes may then have been reused, so
-// nothing that's read from them can be trusted.
-pub fn Volume.check_is_current(self) {
-  claim every card: Image {
-    if chip_holds(card) and card.geometry == @geometry {
-      if succeeds { card.root() == @root } else { Chip.read failed _ or card.root() != @root }
-    }
-  }
-
-  @check_geometry()
-  _ = @reread_slots()
-}
-
-// A card of another size can't even be asked for this one's pages.
-fn Volume.check_geometry(self) {
-  if Chip.describe() != @geometry { fail Problem.card_changed }
-}
-
-// Fails unless each data page in memory is as its home holds it on this card. Comparing roots isn't
-// enough, since two cards can have the same ones.
-pub fn Volume.check_drafts(self) {
-  claim every card: Image {
-    spec are_from_card = every page, draft in @drafts {
-      page >= @root.data_pages or card.pages.get(@homes[page]) == draft.stored
-    }
-
-    if chip_holds(card) {
-      if succeeds { are_from_card } else { Chip.read failed _ or not are_from_card }
-    }
-  }
-
-  for page, draft in @drafts {
-    if page < @root.data_pages and read_page(@homes[page], @geometry) != draft.stored {
-      fail Problem.card_changed
-    }
-  }
-}
-
-fn Volume.reread_slots(self) -> Slots {
-  slots = read_slots(@geometry)
-  if slots.current() != @root { fail Problem.card_changed }
-  slots
-}
 
 // Returns the bytes as they'll be if this tap is committed.
 pub fn Volume.read(self, start: Size, size: Size) -> List<u8> {

@@ -73,7 +73,7 @@ pub fn Volume.wipe(take self, start: Size, file_pages: [FilePage], allowance: Si
   claim if allowance >= 3 { never fails Problem.over_allowance(_) }
 
   proof image.kept_pages_show_the_same()
-  is_torn = @reread_slots().is_torn_after(@root)
+  is_torn = @check_before_writing().is_torn
   load = @read_load()
   kept = load?.pages_to_keep(file_pages) else []
   if load is some(under_way) { @check_keeps_progress(under_way, kept, file_pages) }
@@ -83,7 +83,7 @@ pub fn Volume.wipe(take self, start: Size, file_pages: [FilePage], allowance: Si
     return sweep(@unused_pages(@root, kept), allowance, @geometry)
   }
 
-  spares = spare_pages(@homes + (load?.pages() else []), @geometry)
+  spares = @free_pages(load)
   if spares.is_empty() {
     fail Problem.too_few_spare_pages(Shortage { needed: 1, available: 0 })
   }
