@@ -4,8 +4,7 @@
 // writes the next few pages to theirs, and then a root whose mark counts those that are left. The
 // map doesn't name any of them until the last tap, so until then the volume is as it was.
 //
-// The plan's own pages come before the borrowed ones on the card. If the load's files have shared
-// pages and it changes none of those, they come after, which tells a wipe so.
+// A wipe may clear some of the borrowed pages meanwhile, which shared_pages.stet explains.
 
 part of volume
 
@@ -15,27 +14,10 @@ pub data Load { plan: Plan, plan_homes: List<u8>, pages_left: Size }
 // What a tap of a load did. `pages_left` is none once it has finished.
 pub data Step { writes: Size, pages_left: Size? }
 
-// A data page that holds some of a load's files. It's shared if it holds anything else too.
-pub data FilePage { number: Size, is_shared: Bool }
-
 // The card pages that no other tap may use.
 fn Load.pages(self) -> List<u8> { @plan_homes + @plan.borrowed }
 
 fn Load.pages_done(self) -> Size { @plan.borrowed.size - @pages_left }
-
-// Returns whether the plan's place says that the load changes no shared page.
-fn Load.skips_shared_pages(self) -> Bool { @plan.borrowed.all(home => home < @plan_homes[0]) }
-
-// Returns the pages that the borrowed one at this index may be for. The plan doesn't say which of
-// its files' pages the load leaves as they are, so any of those may have come earlier.
-fn Load.candidates(self, index: Size, file_pages: [FilePage]) -> [FilePage] {
-  unchanged = file_pages.size - @plan.borrowed.size
-  file_pages[index..=index + unchanged]
-}
-
-fn Load.may_be_shared(self, index: Size, file_pages: [FilePage]) -> Bool {
-  @candidates(index, file_pages).any(page => page.is_shared)
-}
 
 // Reads the plan of the load that's under way, if there is one.
 pub fn Volume.read_load(self) -> Load? {
@@ -119,11 +101,13 @@ pub fn Volume.tap_load(
 
     // A load that has its spares only ever lacks the writes to finish.
     :over_allowance(to_finish) = problem else fail problem
-    wiped = if load.pages_left == 0 {
-      @wiped_pages(load, changed, contents, file_pages)
+    indexes = if load.pages_left == 0 {
+      @pages_to_refill(load, changed, contents, file_pages)
     } else {
       []
     }
+
+    wiped = indexes.map(index => Staged { home: load.plan.borrowed[index], bytes: contents[index] })
 
     if not wiped.is_empty() { return @refill_load(wiped, allowance, to_finish.needed) }
     return @advance_load(load, contents, allowance, to_finish.needed)
@@ -161,21 +145,15 @@ fn Volume.plan_load(
   // The last tap may have to copy each map page that lists a changed page. It can use the spares
   // that were left for other taps, so those needn't be borrowed.
   map_pages = Set.of(changed.map(page => page / @geometry.page_size)).size
-  plan_pages = label.plan_pages(@geometry)
-  needed = plan_pages + changed.size + max(leave_spares, map_pages)
+  needed = label.plan_pages(@geometry) + changed.size + max(leave_spares, map_pages)
   spares = @free_pages(none)
   if needed > spares.size {
     fail Problem.too_few_spare_pages(Shortage { needed, available: spares.size })
   }
 
-  shared = file_pages.filter(page => page.is_shared)
-  skips_shared_pages = not shared.is_empty() and not shared.any(page => changed.has(page.number))
-  (plan_at, borrowed_at) = if skips_shared_pages { (changed.size, 0) } else { (0, plan_pages) }
-  Load {
-    plan: Plan { label, borrowed: copy spares[borrowed_at..borrowed_at + changed.size] },
-    plan_homes: copy spares[plan_at..plan_at + plan_pages],
-    pages_left: changed.size,
-  }
+  skips = skips_shared_pages(changed, file_pages)
+  (plan, plan_homes) = plans.place(label, changed.size, skips, spares, @geometry)
+  Load { plan, plan_homes, pages_left: changed.size }
 }
 
 // Writes as many more of the changed pages' `contents` as the allowance has room for. If that's
@@ -238,34 +216,6 @@ fn Volume.advance_load(
   @fetch_pages(copied)
   @replace_pages(copied, spares, aside, is_torn)
   Step { writes: overhead + count, pages_left }
-}
-
-// Returns the pages that a wipe has taken for shared ones and cleared, with what they should hold.
-// Those that really are shared are left to the last tap, since they may go out of date again.
-fn Volume.wiped_pages(
-  self,
-  load: Load,
-  changed: [Size],
-  contents: [List<u8>],
-  file_pages: [FilePage],
-) -> List<Staged> {
-  proved require @can_lend_to(load)
-  claim if succeeds { @are_spare(homes_of(result)) }
-  claim if fails { fails Problem.pulled }
-
-  var wiped = List<Staged>()
-  for index, home in load.plan.borrowed {
-    invariant @are_spare(homes_of(wiped))
-    invariant every page in wiped { load.plan.borrowed[..index].has(page.home) }
-
-    is_shared = file_pages.any(page => page.number == changed[index] and page.is_shared)
-    if is_shared or not load.may_be_shared(index, file_pages) { continue }
-    if read_page(home, @geometry) != contents[index] {
-      wiped.push(Staged { home, bytes: contents[index] })
-    }
-  }
-
-  wiped
 }
 
 // Writes as many of a load's `wiped` pages again as the allowance has room for.

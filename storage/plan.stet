@@ -6,6 +6,9 @@
 //   a bitmap  of the card's fixed files, with those that are being loaded. It runs to the end
 //
 // On the card, each of its pages begins with the card page of the next, or 0 if it's the last.
+//
+// Its position is part of the format too. Its pages usually come before the borrowed ones on the
+// card. If they come after, the load skips its files' shared pages (shared_pages.stet).
 
 import ../chip { Geometry }
 
@@ -29,6 +32,24 @@ fn Label.files_size(self) -> Size {
 }
 
 fn files_start(geometry: Geometry) -> Size { header_size + geometry.page_count.ceil_div(8) }
+
+// Returns a plan that borrows `count` of the first spares, and its own homes, which are beside
+// them.
+pub fn place(
+  label: Label,
+  count: Size,
+  skips_shared_pages: Bool,
+  spares: [u8],
+  geometry: Geometry,
+) -> (Plan, List<u8>) {
+  own = label.plan_pages(geometry)
+  (own_at, borrowed_at) = if skips_shared_pages { (count, 0) } else { (0, own) }
+  plan = Plan { label, borrowed: copy spares[borrowed_at..borrowed_at + count] }
+  (plan, copy spares[own_at..own_at + own])
+}
+
+// Returns whether a plan at these homes says that its load changes no shared page.
+pub fn Plan.skips_shared_pages(self, homes: [u8]) -> Bool { @borrowed.all(home => home < homes[0]) }
 
 // Returns the pages to write to these homes.
 pub fn Plan.encode(self, homes: [u8], geometry: Geometry) -> List<List<u8>> {

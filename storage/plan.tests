@@ -13,6 +13,13 @@ test "the format, worked by hand" {
   ]
 }
 
+test "a plan's position says whether its load skips the shared pages" {
+  (skips, borrowed, homes) =
+    each((false, [u8(7), 8, 9], [u8(4), 5]), (true, [u8(4), 5, 7], [u8(8), 9]))
+  (plan, own) = place(sample().label, 3, skips, [4, 5, 7, 8, 9, 11], small)
+  expect plan.borrowed == borrowed and own == homes and plan.skips_shared_pages(own) == skips
+}
+
 test "a plan reads back as it was written" (
   id: u32,
   checksum: u32,

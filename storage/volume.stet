@@ -9,7 +9,7 @@
 // The old homes are spare from then on, so nothing ever has to be copied back. A few changed bytes
 // can skip the copy and stay in the root, as patches that are laid over a page when it's read.
 
-part checks, commit, lemmas, loads, view, wipes
+part checks, commit, lemmas, loads, shared_pages, view, wipes
 
 import ../chip { Chip, Geometry }
 import ../problem { Problem, Shortage }

@@ -75,8 +75,7 @@ pub fn Volume.wipe(take self, start: Size, file_pages: [FilePage], allowance: Si
   proof image.kept_pages_show_the_same()
   is_torn = @check_before_writing().is_torn
   load = @read_load()
-  kept = load?.pages_to_keep(file_pages) else []
-  if load is some(under_way) { @check_keeps_progress(under_way, kept, file_pages) }
+  kept = if load is some(under_way) { @pages_to_keep(under_way, file_pages) } else { [] }
   stale = stale_pages(@root, start, @geometry)
   proof sweeping_shows_the_same(self, @unused_pages(@root, kept), start)
   if stale.is_empty() {
@@ -100,35 +99,6 @@ pub fn Volume.wipe(take self, start: Size, file_pages: [FilePage], allowance: Si
   }
 
   WipeReceipt { writes, is_done: false }
-}
-
-// Returns the plan's pages, and the borrowed ones that can only hold the load's own records. Those
-// that it hasn't filled hold whatever they did as spares. One for a shared page has a copy of a
-// neighbor's records, or anything at all if a last tap found it out of date, reused it and was
-// pulled. So comparing it with the neighbor wouldn't do.
-fn Load.pages_to_keep(self, file_pages: [FilePage]) -> List<u8> {
-  if file_pages.size < @plan.borrowed.size { fail Problem.damaged }
-  var kept = copy @plan_homes
-  for index, home in @plan.borrowed[..@pages_done()] {
-    if @skips_shared_pages() or not @may_be_shared(index, file_pages) { kept.push(home) }
-  }
-
-  kept
-}
-
-// Refuses a wipe that could set back a load with 0 pages left. That load's taps write its own pages
-// again, and would never finish if wipes went on clearing them. A page that's sure to be shared can
-// go, since the usual allowance lets the last tap write all of those.
-fn Volume.check_keeps_progress(self, load: Load, kept: [u8], file_pages: [FilePage]) {
-  proved require @can_lend_to(load)
-
-  if load.pages_left > 0 { return }
-  for index, home in load.plan.borrowed {
-    if kept.has(home) or load.candidates(index, file_pages).all(page => page.is_shared) { continue }
-    if read_page(home, @geometry) != blank_page(@geometry) {
-      fail Problem.load_finishing(load.plan.label.id)
-    }
-  }
 }
 
 // Returns the data pages whose homes hold an old byte beneath a patch, at `start` or later.
