@@ -95,25 +95,36 @@ pub fn Volume.tap_load(
     fail Problem.another_load(load.plan.label.id)
   }
 
-  outcome = wanted.finish_load(under_way, changed, allowance) catch problem {
-    if problem is not :over_allowance(_) | :too_few_spare_pages(_) { fail problem }
-    load = under_way else @plan_load(label, changed, file_pages, leave_spares)
-
-    // A load that has its spares only ever lacks the writes to finish.
-    :over_allowance(to_finish) = problem else fail problem
-    indexes = if load.pages_left == 0 {
-      @pages_to_refill(load, changed, contents, file_pages)
-    } else {
-      []
-    }
-
-    wiped = indexes.map(index => Staged { home: load.plan.borrowed[index], bytes: contents[index] })
-
-    if not wiped.is_empty() { return @refill_load(wiped, allowance, to_finish.needed) }
-    return @advance_load(load, contents, allowance, to_finish.needed)
+  refusal = match wanted.try_to_finish(under_way, changed, allowance) {
+    :finished(writes) => return Step { writes, pages_left: none }
+    :refused(problem) => problem
   }
 
-  Step { writes: outcome.writes, pages_left: none }
+  load = under_way else @plan_load(label, changed, file_pages, leave_spares)
+
+  // A load that has its spares only ever lacks the writes to finish.
+  :over_allowance(to_finish) = refusal else fail refusal
+  due: List<Size> = if load.pages_left > 0 {
+    List.filled_by(load.pages_left, later => load.pages_done() + later)
+  } else {
+    @pages_to_refill(load, changed, contents, file_pages)
+  }
+
+  @advance_load(load, contents, due, allowance, to_finish.needed)
+}
+
+type Attempt = finished(Size) | refused(Problem)
+
+// Returns the writes that finished the load, or else why that doesn't fit in this tap.
+fn Volume.try_to_finish(take self, under_way: Load?, changed: [Size], allowance: Size) -> Attempt {
+  proved require if under_way is some(load) { @can_lend_to(load) }
+
+  outcome = @finish_load(under_way, changed, allowance) catch problem {
+    if problem is :over_allowance(_) | :too_few_spare_pages(_) { return :refused(problem) }
+    fail problem
+  }
+
+  :finished(outcome.writes)
 }
 
 // Returns the data pages that this tap has made differ from what the card shows, in order.
@@ -156,17 +167,21 @@ fn Volume.plan_load(
   Load { plan, plan_homes, pages_left: changed.size }
 }
 
-// Writes as many more of the changed pages' `contents` as the allowance has room for. If that's
-// none, it says what this would take, or finishing would if that's less.
+// Writes the changed pages' `contents` that are `due`, by their indexes, as far as the allowance
+// goes. If it can write none, it says what one would take, or finishing would if that's less.
 fn Volume.advance_load(
   take self,
   load: Load,
   contents: [List<u8>],
+  due: [Size],
   allowance: Size,
   writes_to_finish: Int,
 ) -> Step {
-  proved require @can_lend_to(load)
-  claim if succeeds { result.pages_left is some(pages) and pages < load.pages_left }
+  proved require @can_lend_to(load) and are_distinct(due)
+  claim if succeeds {
+    result.pages_left is some(pages) and (pages < load.pages_left or pages == 0 == load.pages_left)
+  }
+
   claim every visit: Visit {
     if @is_open_on(visit.before)
         and visit.before.shown() == @contents(visit.before)
@@ -193,61 +208,25 @@ fn Volume.advance_load(
   groups = @groups(@root.patches, spares)
   copied = staging.cheapest(groups, room)
   overhead = Int(is_torn) + copied.size + plan_pages.size + 1
-  count = min(load.pages_left, allowance - overhead)
+  count = min(due.size, allowance - overhead)
   if count < 1 {
-    needed = if load.pages_left > 0 {
-      min(overhead + 1, writes_to_finish)
-    } else {
-      writes_to_finish
-    }
-
+    needed = if due.is_empty() { writes_to_finish } else { min(overhead + 1, writes_to_finish) }
     fail Problem.over_allowance(Shortage { needed, available: allowance })
   }
 
-  done = load.pages_done()
-  homes = load.plan_homes[..plan_pages.size] + load.plan.borrowed[done..done + count]
-  pages = plan_pages + contents[done..done + count]
+  homes = load.plan_homes[..plan_pages.size] + due[..count].map(index => load.plan.borrowed[index])
+  pages = plan_pages + due[..count].map(index => contents[index])
   aside = List.filled_by(homes.size, index => Staged { home: homes[index], bytes: pages[index] })
   prove homes_of(aside) == homes
   prove @are_spare(homes)
-  pages_left = load.pages_left - count
+
+  // Pages that are written again after a wipe were counted the first time.
+  pages_left = if load.pages_left > 0 { load.pages_left - count } else { 0 }
   @root.mark = LoadMark { plan_home: load.plan_homes[0], pages_left: u8(pages_left) }
   staging.assign_spares(groups, copied, edit spares)
   @fetch_pages(copied)
   @replace_pages(copied, spares, aside, is_torn)
   Step { writes: overhead + count, pages_left }
-}
-
-// Writes as many of a load's `wiped` pages again as the allowance has room for.
-fn Volume.refill_load(take self, wiped: [Staged], allowance: Size, writes_to_finish: Int) -> Step {
-  proved require @are_spare(homes_of(wiped))
-  claim if succeeds { result.pages_left == 0 }
-  claim every visit: Visit {
-    if @is_open_on(visit.before)
-        and visit.before.shown() == @contents(visit.before)
-        and chip_holds(visit.before)
-        and visit.fits_writes() {
-      visit.after.shown() == visit.before.shown()
-    }
-  }
-
-  claim Chip.write.calls.size <= allowance
-  claim if succeeds { result.writes == Chip.write.calls.size }
-  claim if fails and not (fails Problem.pulled or fails Problem.unconfirmed) {
-    Chip.write never called
-  }
-
-  proof image.kept_pages_show_the_same()
-  is_torn = @check_before_writing().is_torn
-  overhead = Int(is_torn) + 1
-  count = min(wiped.size, allowance - overhead)
-  if count < 1 {
-    needed = min(overhead + 1, writes_to_finish)
-    fail Problem.over_allowance(Shortage { needed, available: allowance })
-  }
-
-  @replace_pages([], [], wiped[..count], is_torn)
-  Step { writes: overhead + count, pages_left: 0 }
 }
 
 // Commits the load. A page that an earlier tap wrote only needs its new home put in the map, and
