@@ -23,27 +23,24 @@ pub fn load(allowance: Size, id: u32, files: [NewFile], leave_spares: Size = 0) 
         names(files, path) or file_on(visit.after, path) == file_on(visit.before, path)
       }
 
-    spec has_none = visit.after.shown() == visit.before.shown()
-    if chip_holds(visit.before) and visit.fits_writes() {
-      if succeeds {
-        if result.progress is :done { has_all } else { has_none }
-      } else {
-        has_none or (fails Problem.unconfirmed and has_all)
-      }
+    if is_this_tap(visit) {
+      is_all_or_none(
+        visit,
+        has_all,
+        succeeds and result.progress is :done,
+        fails Problem.unconfirmed,
+      )
     }
   }
 
-  // Otherwise a real card could break `chip_holds`, and the claim above would say nothing.
+  // Its reads come first, so that `is_this_tap` is true of a real card.
   claim before Chip.read(_, _) { Chip.write never called }
 
   // It never goes over the allowance, it reports what it wrote, and a refusal writes nothing.
   claim Chip.write.calls.size <= allowance
   claim if succeeds { result.writes == Chip.write.calls.size }
-  claim if fails and not (fails Problem.pulled or fails Problem.unconfirmed) {
-    Chip.write never called
-  }
+  claim if fails problem { refusal_wrote_nothing(problem) }
 
-  proof image.kept_pages_show_the_same()
   var tap = begin()
   opened = copy tap.volume
   tap.replace_files(files)
@@ -65,16 +62,13 @@ spec fn names(files: [NewFile], path: Str) -> Bool {
 // writes that it made: 1, or 0 if there was no load.
 pub fn cancel_load(allowance: Size) -> Size fails Problem uses Chip {
   claim every visit: Visit {
-    if chip_holds(visit.before) and visit.fits_writes() {
-      visit.after.shown() == visit.before.shown()
-    }
+    if is_this_tap(visit) { shows_the_same(visit) }
   }
 
   claim before Chip.read(_, _) { Chip.write never called }
   claim Chip.write.calls.size <= min(1, allowance)
   claim never fails Problem.too_few_spare_pages(_)
 
-  proof image.kept_pages_show_the_same()
   volumes.open().cancel_load(allowance)
 }
 

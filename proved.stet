@@ -3,6 +3,7 @@
 import ./chip { Chip }
 import ./files/contents { Contents, file_on }
 import ./storage/image { Image, Visit, chip_holds }
+import ./storage/promises { is_all_or_none, is_this_tap }
 import ./tapcard { Problem, Tap }
 
 // The claims of a function that takes a closure are only proved if something calls it.
@@ -49,16 +50,14 @@ pub fn all_or_none(allowance: Size, calls: [Call]) {
       file_on(visit.after, path) == file_after(visit.before, calls, path)
     }
 
-    spec has_none = visit.after.shown() == visit.before.shown()
-    if chip_holds(visit.before) and visit.fits_writes() {
-      if succeeds { has_all } else { has_none or (fails Problem.unconfirmed and has_all) }
+    if is_this_tap(visit) {
+      is_all_or_none(visit, has_all, succeeds, fails Problem.unconfirmed)
     }
   }
 
-  // Otherwise a real card could break `chip_holds`, and the claim above would say nothing.
+  // Its reads come first, so that `is_this_tap` is true of a real card.
   claim before Chip.read(_, _) { Chip.write never called }
 
-  proof image.kept_pages_show_the_same()
   _ = tapcard.update(allowance, (edit tap) => perform(edit tap, calls))
 }
 

@@ -16,6 +16,7 @@ import ./files/ring { Ring }
 import ./problem
 import ./storage/image { Image, Visit, chip_holds }
 import ./storage/plan { Label }
+import ./storage/promises { is_all_or_none, is_this_tap, refusal_wrote_nothing, shows_the_same }
 import ./storage/volume as volumes { FilePage, Volume }
 
 pub type Records = directory.Records
@@ -50,9 +51,7 @@ pub data Space { file_bytes: Size, overhead_bytes: Size, spare_pages: Size }
 // page in use, so it's a job for a desk and not for a tap.
 pub fn format(folders: [Folder], spare_pages: Size) -> Space fails Problem uses Chip {
   // Only a pull can stop it once it has begun to write, so a refusal leaves the card as it was.
-  claim if fails and not (fails Problem.pulled or fails Problem.unconfirmed) {
-    Chip.write never called
-  }
+  claim if fails problem { refusal_wrote_nothing(problem) }
 
   geometry = Chip.describe()
   directory_bytes = directory.encode(folders)

@@ -11,8 +11,8 @@ pub fn wipe(allowance: Size) -> WipeReceipt fails Problem uses Chip {
   // nothing else from the directory on, which is where all of the records are.
   claim every visit: Visit {
     spec directory_start = u16_at(visit.before.shown() else [], 0)
-    if chip_holds(visit.before) and visit.fits_writes() {
-      visit.after.shown() == visit.before.shown()
+    if is_this_tap(visit) {
+      shows_the_same(visit)
         and if succeeds and result.is_done { visit.after.is_wiped(directory_start) }
     }
   }
@@ -25,7 +25,7 @@ pub fn wipe(allowance: Size) -> WipeReceipt fails Problem uses Chip {
     }
   }
 
-  // Otherwise a real card could break `chip_holds`, and the claim above would say nothing.
+  // Its reads come first, so that `is_this_tap` and `chip_holds` are true of a real card.
   claim before Chip.read(_, _) { Chip.write never called }
 
   // It never goes over the allowance, it reports what it wrote, and a refusal writes nothing.
@@ -34,14 +34,11 @@ pub fn wipe(allowance: Size) -> WipeReceipt fails Problem uses Chip {
     result.writes == Chip.write.calls.size and (result.is_done or result.writes > 0)
   }
 
-  claim if fails and not (fails Problem.pulled or fails Problem.unconfirmed) {
-    Chip.write never called
-  }
+  claim if fails problem { refusal_wrote_nothing(problem) }
 
   // Three writes are always enough to get further.
   claim if allowance >= 3 { never fails Problem.over_allowance(_) }
 
-  proof image.kept_pages_show_the_same()
   tap = begin() catch :not_formatted { return volumes.wipe_blank(allowance) }
   file_pages = tap.pages_of(tap.load_status()?.files else [])
 

@@ -13,9 +13,8 @@ pub fn Volume.commit(take self, allowance: Size) -> Outcome {
   // it fails. Only after :unconfirmed may it be either.
   claim every visit: Visit {
     spec has_all = visit.after.shown() == @contents(visit.before)
-    spec has_none = visit.after.shown() == visit.before.shown()
-    if @is_open_on(visit.before) and chip_holds(visit.before) and visit.fits_writes() {
-      if succeeds { has_all } else { has_none or (fails Problem.unconfirmed and has_all) }
+    if @is_open_on(visit.before) and is_this_tap(visit) {
+      is_all_or_none(visit, has_all, succeeds, fails Problem.unconfirmed)
     }
   }
 
@@ -36,9 +35,7 @@ pub fn Volume.commit(take self, allowance: Size) -> Outcome {
   claim if succeeds { result.writes == Chip.write.calls.size }
 
   // Only a pull can stop it once it has begun to write.
-  claim if fails and not (fails Problem.pulled or fails Problem.unconfirmed) {
-    Chip.write never called
-  }
+  claim if fails problem { refusal_wrote_nothing(problem) }
 
   // Each write is a whole page of the card.
   claim before Chip.write(page, bytes) {
@@ -54,8 +51,6 @@ pub fn Volume.commit(take self, allowance: Size) -> Outcome {
   claim before Chip.write(_, _) { write_root never called }
   claim if succeeds and result.writes > 0 { write_root returned _ }
   claim if fails Problem.pulled { write_root never called }
-
-  proof image.kept_pages_show_the_same()
 
   // This comes first, since a tap that seems to change nothing may have compared with stale bytes.
   is_torn = @check_before_writing().is_torn
@@ -81,17 +76,14 @@ fn Volume.stage(
   proved require @are_spare(spares)
   claim every visit: Visit {
     spec has_all = visit.after.shown() == @contents(visit.before)
-    spec has_none = visit.after.shown() == visit.before.shown()
-    if @may_write_on(visit.before, spares) and chip_holds(visit.before) and visit.fits_writes() {
-      if succeeds { has_all } else { has_none or (fails Problem.unconfirmed and has_all) }
+    if @may_write_on(visit.before, spares) and is_this_tap(visit) {
+      is_all_or_none(visit, has_all, succeeds, fails Problem.unconfirmed)
     }
   }
 
   claim Chip.write.calls.size <= allowance
   claim if succeeds { result.writes == Chip.write.calls.size }
-  claim if fails and not (fails Problem.pulled or fails Problem.unconfirmed) {
-    Chip.write never called
-  }
+  claim if fails problem { refusal_wrote_nothing(problem) }
 
   claim if fails {
     fails Problem.over_allowance(_)
@@ -102,7 +94,6 @@ fn Volume.stage(
 
   claim if fails Problem.pulled { write_root never called }
 
-  proof image.kept_pages_show_the_same()
   groups = @groups(patches, spares)
   copied = @choose_copies(groups, is_torn, allowance, spares.size)
   staging.assign_spares(groups, copied, edit spares)
@@ -179,9 +170,8 @@ fn Volume.replace_pages(
   claim if fails Problem.pulled { write_root never called }
   claim every visit: Visit {
     spec has_all = visit.after.shown() == @contents(visit.before)
-    spec has_none = visit.after.shown() == visit.before.shown()
     if @may_write_on(visit.before, spares + homes_of(aside)) and visit.fits_writes() {
-      if succeeds { has_all } else { has_none or (fails Problem.unconfirmed and has_all) }
+      is_all_or_none(visit, has_all, succeeds, fails Problem.unconfirmed)
     }
   }
 

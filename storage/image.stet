@@ -168,10 +168,11 @@ pub spec fn Visit.keeps(self, page: Int) -> Bool {
   @after.pages.get(page) == @before.pages.get(page)
 }
 
-pub proof fn kept_pages_show_the_same() {
-  claim every visit: Visit {
-    if every page in 0..visit.before.pages.size { visit.keeps(page) } {
-      visit.after.shown() == visit.before.shown()
-    }
-  }
+// A call that ends before its first write leaves the card showing what it did. `fits_writes` only
+// says so page by page, so `about` hands this to each proof that looks inside that.
+proof fn kept_pages_show_the_same(visit: Visit) {
+  require every page in 0..visit.before.pages.size { visit.keeps(page) }
+
+  about visit.after.has_no_blank_root()
+  claim visit.after.shown() == visit.before.shown()
 }

@@ -188,7 +188,7 @@ proof fn torn_root_shows_none(opened: Volume, staged: [Staged], root: Root) {
     if opened.may_write_on(visit.before, homes_of(staged))
         and keeps_the_rest(visit, staged, root)
         and has_no_new_root(visit, root) {
-      visit.after.shown() == visit.before.shown()
+      shows_the_same(visit)
     }
   } by {
     // The other page has no root, or still has the one before, so the old root is current.
@@ -313,7 +313,7 @@ proof fn sweeping_shows_the_same(volume: Volume, unused: [u8], start: Int) {
   require volume.are_unused(unused, volume.root)
   claim every visit: Visit {
     if volume.is_open_on(visit.before) and only_clears(visit, unused) {
-      visit.after.shown() == visit.before.shown()
+      shows_the_same(visit)
         and visit.after.root() == volume.root
         and visit.after.homes(volume.root) == volume.homes
         and if patches_only_before(start, volume.root, volume.root.patches, volume.geometry) {

@@ -64,27 +64,19 @@ pub fn Volume.tap_load(
   proved require wanted.geometry == @geometry and wanted.homes == @homes
   claim every visit: Visit {
     spec has_all = visit.after.shown() == wanted.contents(visit.before)
-    spec has_none = visit.after.shown() == visit.before.shown()
-    if @is_open_on(visit.before)
-        and visit.before.shown() == @contents(visit.before)
-        and wanted.is_open_on(visit.before)
-        and chip_holds(visit.before)
-        and visit.fits_writes() {
-      if succeeds {
-        if result.pages_left is none { has_all } else { has_none }
-      } else {
-        has_none or (fails Problem.unconfirmed and has_all)
-      }
+    if @is_unedited_on(visit.before) and wanted.is_open_on(visit.before) and is_this_tap(visit) {
+      is_all_or_none(
+        visit,
+        has_all,
+        succeeds and result.pages_left is none,
+        fails Problem.unconfirmed,
+      )
     }
   }
 
   claim Chip.write.calls.size <= allowance
   claim if succeeds { result.writes == Chip.write.calls.size }
-  claim if fails and not (fails Problem.pulled or fails Problem.unconfirmed) {
-    Chip.write never called
-  }
-
-  proof image.kept_pages_show_the_same()
+  claim if fails problem { refusal_wrote_nothing(problem) }
 
   // No other tap can change the load's own bytes, so these are the same pages on each of its taps.
   changed = wanted.changed_pages()
@@ -183,21 +175,13 @@ fn Volume.advance_load(
   }
 
   claim every visit: Visit {
-    if @is_open_on(visit.before)
-        and visit.before.shown() == @contents(visit.before)
-        and chip_holds(visit.before)
-        and visit.fits_writes() {
-      visit.after.shown() == visit.before.shown()
-    }
+    if @is_unedited_on(visit.before) and is_this_tap(visit) { shows_the_same(visit) }
   }
 
   claim Chip.write.calls.size <= allowance
   claim if succeeds { result.writes == Chip.write.calls.size }
-  claim if fails and not (fails Problem.pulled or fails Problem.unconfirmed) {
-    Chip.write never called
-  }
+  claim if fails problem { refusal_wrote_nothing(problem) }
 
-  proof image.kept_pages_show_the_same()
   is_torn = @check_before_writing().is_torn
   plan_pages = if @root.mark is none { load.plan.encode(load.plan_homes, @geometry) } else { [] }
 
@@ -235,19 +219,15 @@ fn Volume.finish_load(take self, under_way: Load?, changed: [Size], allowance: S
   proved require if under_way is some(load) { @can_lend_to(load) }
   claim every visit: Visit {
     spec has_all = visit.after.shown() == @contents(visit.before)
-    spec has_none = visit.after.shown() == visit.before.shown()
-    if @is_open_on(visit.before) and chip_holds(visit.before) and visit.fits_writes() {
-      if succeeds { has_all } else { has_none or (fails Problem.unconfirmed and has_all) }
+    if @is_open_on(visit.before) and is_this_tap(visit) {
+      is_all_or_none(visit, has_all, succeeds, fails Problem.unconfirmed)
     }
   }
 
   claim Chip.write.calls.size <= allowance
   claim if succeeds { result.writes == Chip.write.calls.size }
-  claim if fails and not (fails Problem.pulled or fails Problem.unconfirmed) {
-    Chip.write never called
-  }
+  claim if fails problem { refusal_wrote_nothing(problem) }
 
-  proof image.kept_pages_show_the_same()
   load = under_way else return @commit(allowance)
   is_torn = @check_before_writing().is_torn
   spec opened = self
@@ -280,16 +260,11 @@ fn Volume.finish_load(take self, under_way: Load?, changed: [Size], allowance: S
 // again, so this works even if its plan is damaged.
 pub fn Volume.cancel_load(take self, allowance: Size) -> Size {
   claim every visit: Visit {
-    if @is_open_on(visit.before)
-        and visit.before.shown() == @contents(visit.before)
-        and visit.fits_writes() {
-      visit.after.shown() == visit.before.shown()
-    }
+    if @is_unedited_on(visit.before) and visit.fits_writes() { shows_the_same(visit) }
   }
 
   claim Chip.write.calls.size <= min(1, allowance)
 
-  proof image.kept_pages_show_the_same()
   if @root.mark is none { return 0 }
   if allowance < 1 {
     fail Problem.over_allowance(Shortage { needed: 1, available: allowance })

@@ -20,6 +20,11 @@ pub spec fn Volume.is_open_on(self, card: Image) -> Bool {
   @is_stored_in(card) and card.root() == @root and card.homes(@root) == @homes
 }
 
+// It was opened on this card, and still has just the bytes that the card shows.
+spec fn Volume.is_unedited_on(self, card: Image) -> Bool {
+  @is_open_on(card) and card.shown() == @contents(card)
+}
+
 // The pages in memory came from their homes on this card, and the map names those homes.
 spec fn Volume.is_stored_in(self, card: Image) -> Bool {
   card.geometry == @geometry and @has_read_from(card) and every page in 0..@root.data_pages {

@@ -14,8 +14,8 @@ pub data WipeReceipt { writes: Size, is_done: Bool }
 // Makes one tap of a wipe on a card that has no volume, if it's been erased.
 pub fn wipe_blank(allowance: Size) -> WipeReceipt {
   claim every visit: Visit {
-    if chip_holds(visit.before) and visit.fits_writes() {
-      visit.after.shown() == visit.before.shown()
+    if is_this_tap(visit) {
+      shows_the_same(visit)
         and if succeeds and result.is_done {
           visit.after.root() is none
             and every page in 0..visit.after.pages.size { visit.after.is_zeros(page) }
@@ -32,13 +32,10 @@ pub fn wipe_blank(allowance: Size) -> WipeReceipt {
     result.writes == Chip.write.calls.size and (result.is_done or result.writes > 0)
   }
 
-  claim if fails and not (fails Problem.pulled or fails Problem.unconfirmed) {
-    Chip.write never called
-  }
+  claim if fails problem { refusal_wrote_nothing(problem) }
 
   claim if allowance >= 3 { never fails Problem.over_allowance(_) }
 
-  proof image.kept_pages_show_the_same()
   geometry = Chip.describe()
   slots = read_slots(geometry)
   if not slots.is_unformatted() { fail Problem.card_changed }
@@ -52,12 +49,8 @@ pub fn wipe_blank(allowance: Size) -> WipeReceipt {
 // `file_pages` are those of the load that's under way, if there is one.
 pub fn Volume.wipe(take self, start: Size, file_pages: [FilePage], allowance: Size) -> WipeReceipt {
   claim every visit: Visit {
-    if @is_open_on(visit.before)
-        and visit.before.shown() == @contents(visit.before)
-        and chip_holds(visit.before)
-        and visit.fits_writes() {
-      visit.after.shown() == visit.before.shown()
-        and if succeeds and result.is_done { visit.after.is_wiped(start) }
+    if @is_unedited_on(visit.before) and is_this_tap(visit) {
+      shows_the_same(visit) and if succeeds and result.is_done { visit.after.is_wiped(start) }
     }
   }
 
@@ -66,13 +59,10 @@ pub fn Volume.wipe(take self, start: Size, file_pages: [FilePage], allowance: Si
     result.writes == Chip.write.calls.size and (result.is_done or result.writes > 0)
   }
 
-  claim if fails and not (fails Problem.pulled or fails Problem.unconfirmed) {
-    Chip.write never called
-  }
+  claim if fails problem { refusal_wrote_nothing(problem) }
 
   claim if allowance >= 3 { never fails Problem.over_allowance(_) }
 
-  proof image.kept_pages_show_the_same()
   is_torn = @check_before_writing().is_torn
   load = @read_load()
   kept = if load is some(under_way) { @pages_to_keep(under_way, file_pages) } else { [] }
@@ -130,12 +120,8 @@ fn Volume.move_and_sweep(
   proved require are_distinct(pages)
   proved require @root.mark is not none or kept.is_empty()
   claim every visit: Visit {
-    if @is_open_on(visit.before)
-        and visit.before.shown() == @contents(visit.before)
-        and chip_holds(visit.before)
-        and visit.fits_writes() {
-      visit.after.shown() == visit.before.shown()
-        and if succeeds and result.is_done { visit.after.is_wiped(start) }
+    if @is_unedited_on(visit.before) and is_this_tap(visit) {
+      shows_the_same(visit) and if succeeds and result.is_done { visit.after.is_wiped(start) }
     }
   }
 
@@ -144,11 +130,8 @@ fn Volume.move_and_sweep(
     result.writes == Chip.write.calls.size and (result.is_done or result.writes > 0)
   }
 
-  claim if fails and not (fails Problem.pulled or fails Problem.unconfirmed) {
-    Chip.write never called
-  }
+  claim if fails problem { refusal_wrote_nothing(problem) }
 
-  proof image.kept_pages_show_the_same()
   @fetch_pages(pages)
   spec opened = self
   moved = @move_pages(pages, spares)
@@ -260,7 +243,7 @@ fn Volume.unused_pages(self, root: Root, kept: [u8]) -> List<u8> {
 fn sweep(pages: [u8], allowance: Size, geometry: Geometry) -> WipeReceipt {
   proved require every page in pages { page < geometry.page_count }
   claim every visit: Visit {
-    if visit.before.geometry == geometry and chip_holds(visit.before) and visit.fits_writes() {
+    if visit.before.geometry == geometry and is_this_tap(visit) {
       only_clears(visit, pages)
         and if succeeds and result.is_done {
           every page in pages { visit.after.is_zeros(page) }
@@ -273,9 +256,7 @@ fn sweep(pages: [u8], allowance: Size, geometry: Geometry) -> WipeReceipt {
     result.writes == Chip.write.calls.size and (result.is_done or result.writes > 0)
   }
 
-  claim if fails and not (fails Problem.pulled or fails Problem.unconfirmed) {
-    Chip.write never called
-  }
+  claim if fails problem { refusal_wrote_nothing(problem) }
 
   claim if allowance >= 1 { never fails Problem.over_allowance(_) }
 
