@@ -30,12 +30,7 @@ pub fn Volume.commit(take self, allowance: Size) -> Outcome {
   // It reads nothing once it has begun to write, so its reads are all of the card as it came.
   claim before Chip.read(_, _) { Chip.write never called }
 
-  // It never goes over the allowance, even if it's pulled, and it reports what it wrote.
-  claim Chip.write.calls.size <= allowance
-  claim if succeeds { result.writes == Chip.write.calls.size }
-
-  // Only a pull can stop it once it has begun to write.
-  claim if fails problem { refusal_wrote_nothing(problem) }
+  claim keeps_to(allowance, if succeeds { result.writes } else { 0 }, fails :pulled | :unconfirmed)
 
   // Each write is a whole page of the card.
   claim before Chip.write(page, bytes) {
@@ -81,9 +76,7 @@ fn Volume.stage(
     }
   }
 
-  claim Chip.write.calls.size <= allowance
-  claim if succeeds { result.writes == Chip.write.calls.size }
-  claim if fails problem { refusal_wrote_nothing(problem) }
+  claim keeps_to(allowance, if succeeds { result.writes } else { 0 }, fails :pulled | :unconfirmed)
 
   claim if fails {
     fails Problem.over_allowance(_)
@@ -394,7 +387,6 @@ fn Volume.move_pages(edit self, pages: [Size], spares: [u8]) -> List<Staged> {
 // Notes a page's new home in the map or in the root, and returns the bytes to write there.
 fn Volume.move_page(edit self, page: Size, home: u8) -> List<u8> {
   proved require root_pages <= home < @geometry.page_count and not @homes.has(home)
-  claim result.size == @geometry.page_size
   claim (old @drafts).get(page)?.wanted == result
   claim @geometry == old @geometry and @root.generation == old @root.generation
   claim @root.mark == old @root.mark

@@ -74,9 +74,7 @@ pub fn Volume.tap_load(
     }
   }
 
-  claim Chip.write.calls.size <= allowance
-  claim if succeeds { result.writes == Chip.write.calls.size }
-  claim if fails problem { refusal_wrote_nothing(problem) }
+  claim keeps_to(allowance, if succeeds { result.writes } else { 0 }, fails :pulled | :unconfirmed)
 
   // No other tap can change the load's own bytes, so these are the same pages on each of its taps.
   changed = wanted.changed_pages()
@@ -178,9 +176,7 @@ fn Volume.advance_load(
     if @is_unedited_on(visit.before) and is_this_tap(visit) { shows_the_same(visit) }
   }
 
-  claim Chip.write.calls.size <= allowance
-  claim if succeeds { result.writes == Chip.write.calls.size }
-  claim if fails problem { refusal_wrote_nothing(problem) }
+  claim keeps_to(allowance, if succeeds { result.writes } else { 0 }, fails :pulled | :unconfirmed)
 
   is_torn = @check_before_writing().is_torn
   plan_pages = if @root.mark is none { load.plan.encode(load.plan_homes, @geometry) } else { [] }
@@ -224,9 +220,7 @@ fn Volume.finish_load(take self, under_way: Load?, changed: [Size], allowance: S
     }
   }
 
-  claim Chip.write.calls.size <= allowance
-  claim if succeeds { result.writes == Chip.write.calls.size }
-  claim if fails problem { refusal_wrote_nothing(problem) }
+  claim keeps_to(allowance, if succeeds { result.writes } else { 0 }, fails :pulled | :unconfirmed)
 
   load = under_way else return @commit(allowance)
   is_torn = @check_before_writing().is_torn

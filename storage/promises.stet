@@ -27,3 +27,10 @@ pub spec fn is_all_or_none(
 pub spec fn refusal_wrote_nothing(problem: Problem) -> Bool {
   problem is :pulled | :unconfirmed or Chip.write never called
 }
+
+// The call never goes over its allowance. Unless it's pulled, it makes just these `writes`: those
+// that it reports, or 0 if it's refused. The public calls spell that out, and each layer beneath
+// them has to claim it too, since the proof of one layer only goes by the claims of the next.
+pub spec fn keeps_to(allowance: Int, writes: Int, is_pulled: Bool) -> Bool {
+  Chip.write.calls.size <= allowance and (is_pulled or Chip.write.calls.size == writes)
+}

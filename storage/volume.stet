@@ -15,7 +15,7 @@ import ../chip { Chip, Geometry }
 import ../problem { Problem, Shortage }
 import ./image { Image, Visit, are_sound_homes, chip_holds, has_sound_patches }
 import ./plan as plans { Label, Plan }
-import ./promises { is_all_or_none, is_this_tap, refusal_wrote_nothing, shows_the_same }
+import ./promises { is_all_or_none, is_this_tap, keeps_to, shows_the_same }
 import ./root as roots { LoadMark, Patch, Root, map_pages_for, patch_room, patched, root_pages }
 import ./staging { DataPage, Group }
 

@@ -11,6 +11,8 @@ part of volume
 // What a tap of a wipe did.
 pub data WipeReceipt { writes: Size, is_done: Bool }
 
+spec fn gets_further(receipt: WipeReceipt) -> Bool { receipt.is_done or receipt.writes > 0 }
+
 // Makes one tap of a wipe on a card that has no volume, if it's been erased.
 pub fn wipe_blank(allowance: Size) -> WipeReceipt {
   claim every visit: Visit {
@@ -27,12 +29,8 @@ pub fn wipe_blank(allowance: Size) -> WipeReceipt {
     if chip_holds(card) and not card.is_erased() { fails and Chip.write never called }
   }
 
-  claim Chip.write.calls.size <= allowance
-  claim if succeeds {
-    result.writes == Chip.write.calls.size and (result.is_done or result.writes > 0)
-  }
-
-  claim if fails problem { refusal_wrote_nothing(problem) }
+  claim keeps_to(allowance, if succeeds { result.writes } else { 0 }, fails :pulled | :unconfirmed)
+  claim if succeeds { gets_further(result) }
 
   claim if allowance >= 3 { never fails Problem.over_allowance(_) }
 
@@ -54,12 +52,8 @@ pub fn Volume.wipe(take self, start: Size, file_pages: [FilePage], allowance: Si
     }
   }
 
-  claim Chip.write.calls.size <= allowance
-  claim if succeeds {
-    result.writes == Chip.write.calls.size and (result.is_done or result.writes > 0)
-  }
-
-  claim if fails problem { refusal_wrote_nothing(problem) }
+  claim keeps_to(allowance, if succeeds { result.writes } else { 0 }, fails :pulled | :unconfirmed)
+  claim if succeeds { gets_further(result) }
 
   claim if allowance >= 3 { never fails Problem.over_allowance(_) }
 
@@ -125,12 +119,8 @@ fn Volume.move_and_sweep(
     }
   }
 
-  claim Chip.write.calls.size <= allowance
-  claim if succeeds {
-    result.writes == Chip.write.calls.size and (result.is_done or result.writes > 0)
-  }
-
-  claim if fails problem { refusal_wrote_nothing(problem) }
+  claim keeps_to(allowance, if succeeds { result.writes } else { 0 }, fails :pulled | :unconfirmed)
+  claim if succeeds { gets_further(result) }
 
   @fetch_pages(pages)
   spec opened = self
@@ -251,12 +241,8 @@ fn sweep(pages: [u8], allowance: Size, geometry: Geometry) -> WipeReceipt {
     }
   }
 
-  claim Chip.write.calls.size <= allowance
-  claim if succeeds {
-    result.writes == Chip.write.calls.size and (result.is_done or result.writes > 0)
-  }
-
-  claim if fails problem { refusal_wrote_nothing(problem) }
+  claim keeps_to(allowance, if succeeds { result.writes } else { 0 }, fails :pulled | :unconfirmed)
+  claim if succeeds { gets_further(result) }
 
   claim if allowance >= 1 { never fails Problem.over_allowance(_) }
 
