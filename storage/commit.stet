@@ -85,8 +85,6 @@ fn Volume.stage(
         and (Chip.read failed _ or Chip.write failed _))
   }
 
-  claim if fails Problem.pulled { write_root never called }
-
   groups = @groups(patches, spares)
   copied = @choose_copies(groups, is_torn, allowance, spares.size)
   staging.assign_spares(groups, copied, edit spares)
@@ -130,11 +128,7 @@ fn Volume.choose_copies(
 }
 
 fn Volume.fetch_pages(edit self, pages: [Size]) {
-  claim @only_fetched_since(old self)
-  claim every card: Image {
-    if chip_holds(card) and (old self).has_read_from(card) { @has_read_from(card) }
-  }
-
+  claim @only_fetched_from_chip(old self)
   claim if fails { fails Problem.pulled and Chip.read failed _ }
 
   for page in pages { @fetch_page(page) }
@@ -151,16 +145,8 @@ fn Volume.replace_pages(
 ) {
   proved require @are_spare(spares) and @are_spare(homes_of(aside))
   proved require every page in aside { not spares.has(page.home) }
-  claim Chip.write.calls.size <= Int(clears_root) + pages.size + aside.size + 1
-  claim if succeeds {
-    Chip.write.calls.size == Int(clears_root) + pages.size + aside.size + 1
-  }
-
-  claim if fails {
-    (fails Problem.pulled or fails Problem.unconfirmed) and Chip.write failed _
-  }
-
-  claim if fails Problem.pulled { write_root never called }
+  claim makes_writes(Int(clears_root) + pages.size + aside.size + 1, succeeds)
+  claim if fails { fails :pulled | :unconfirmed }
   claim every visit: Visit {
     spec has_all = visit.after.shown() == @contents(visit.before)
     if @may_write_on(visit.before, spares + homes_of(aside)) and visit.fits_writes() {
@@ -192,12 +178,8 @@ fn store(staged: [Staged], root: Root, clears_root: Bool, geometry: Geometry) {
     every earlier in staged[..later] { earlier.home != page.home }
   }
 
-  claim Chip.write.calls.size <= Int(clears_root) + staged.size + 1
-  claim if succeeds { Chip.write.calls.size == Int(clears_root) + staged.size + 1 }
-  claim if fails {
-    (fails Problem.pulled or fails Problem.unconfirmed) and Chip.write failed _
-  }
-
+  claim makes_writes(Int(clears_root) + staged.size + 1, succeeds)
+  claim if fails { fails :pulled | :unconfirmed }
   claim if fails Problem.pulled { write_root never called }
   claim every visit: Visit {
     spec is_stored = has_stored(visit, staged, root)

@@ -178,6 +178,7 @@ fn Volume.advance_load(
 
   claim keeps_to(allowance, if succeeds { result.writes } else { 0 }, fails :pulled | :unconfirmed)
 
+  spec opened = self
   is_torn = @check_before_writing().is_torn
   plan_pages = if @root.mark is none { load.plan.encode(load.plan_homes, @geometry) } else { [] }
 
@@ -205,6 +206,14 @@ fn Volume.advance_load(
   @root.mark = LoadMark { plan_home: load.plan_homes[0], pages_left: u8(pages_left) }
   staging.assign_spares(groups, copied, edit spares)
   @fetch_pages(copied)
+
+  // The card can take this commit, which changes none of the volume's bytes.
+  prove every card: Image {
+    if opened.is_unedited_on(card) and chip_holds(card) {
+      @may_write_on(card, spares + homes_of(aside)) and card.shown() == @contents(card)
+    }
+  }
+
   @replace_pages(copied, spares, aside, is_torn)
   Step { writes: overhead + count, pages_left }
 }

@@ -34,3 +34,9 @@ pub spec fn refusal_wrote_nothing(problem: Problem) -> Bool {
 pub spec fn keeps_to(allowance: Int, writes: Int, is_pulled: Bool) -> Bool {
   Chip.write.calls.size <= allowance and (is_pulled or Chip.write.calls.size == writes)
 }
+
+// The call makes just that many writes, or stops no later because one of them failed.
+pub spec fn makes_writes(count: Int, has_succeeded: Bool) -> Bool {
+  Chip.write.calls.size <= count
+    and if has_succeeded { Chip.write.calls.size == count } else { Chip.write failed _ }
+}

@@ -54,6 +54,13 @@ pub spec fn Volume.only_fetched_since(self, earlier: Volume) -> Bool {
     }
 }
 
+// The same, and those pages came from the card at the reader.
+pub spec fn Volume.only_fetched_from_chip(self, earlier: Volume) -> Bool {
+  @only_fetched_since(earlier) and every card: Image {
+    if chip_holds(card) and earlier.has_read_from(card) { @has_read_from(card) }
+  }
+}
+
 pub spec fn overwritten(contents: [u8], start: Int, bytes: [u8]) -> [u8] {
   range_list(0, contents.size).map(at => bytes.get(at - start) else contents[at])
 }

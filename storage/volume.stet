@@ -15,7 +15,7 @@ import ../chip { Chip, Geometry }
 import ../problem { Problem, Shortage }
 import ./image { Image, Visit, are_sound_homes, chip_holds, has_sound_patches }
 import ./plan as plans { Label, Plan }
-import ./promises { is_all_or_none, is_this_tap, keeps_to, shows_the_same }
+import ./promises { is_all_or_none, is_this_tap, keeps_to, makes_writes, shows_the_same }
 import ./root as roots { LoadMark, Patch, Root, map_pages_for, patch_room, patched, root_pages }
 import ./staging { DataPage, Group }
 
@@ -284,17 +284,7 @@ pub fn Volume.read(self, start: Size, size: Size) -> List<u8> {
 
 // Brings these bytes into memory, after which reading or writing them can't fail.
 pub fn Volume.fetch(edit self, start: Size, size: Size) {
-  claim @only_fetched_since(old self)
-  claim every card: Image {
-    if chip_holds(card) and (old self).is_open_on(card) {
-      @is_open_on(card) and @contents(card) == (old self).contents(card)
-    }
-  }
-
-  claim every card: Image {
-    if chip_holds(card) and (old self).has_read_from(card) { @has_read_from(card) }
-  }
-
+  claim @only_fetched_from_chip(old self)
   claim if succeeds { @has_fetched(start, size) }
   claim if fails { not (old self).has_fetched(start, size) }
   claim every card: Image {
@@ -307,11 +297,7 @@ pub fn Volume.fetch(edit self, start: Size, size: Size) {
   end_page = @end_page(start, size)
   prove @has_fetched(start, size) == every page in first_page..end_page { @drafts.has(page) }
   for page in first_page..end_page {
-    invariant @only_fetched_since(old self)
-    invariant every card: Image {
-      if chip_holds(card) and (old self).has_read_from(card) { @has_read_from(card) }
-    }
-
+    invariant @only_fetched_from_chip(old self)
     invariant every earlier in first_page..page { @drafts.has(earlier) }
 
     prove if (old @drafts).has(page) { @drafts.has(page) }
@@ -377,11 +363,7 @@ fn Volume.end_page(self, start: Size, size: Size) -> Size {
 }
 
 fn Volume.fetch_page(edit self, page: Size) {
-  claim @only_fetched_since(old self)
-  claim every card: Image {
-    if chip_holds(card) and (old self).has_read_from(card) { @has_read_from(card) }
-  }
-
+  claim @only_fetched_from_chip(old self)
   claim if succeeds { @drafts.has(page) }
   claim if fails {
     fails Problem.pulled and Chip.read failed _ and not (old @drafts).has(page)

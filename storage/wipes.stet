@@ -156,12 +156,8 @@ fn store_and_clear(
   proved require root.map_homes.size == map_pages_for(root.data_pages, geometry.page_size)
   proved require are_sound_homes(homes_of(staged), geometry)
   proved require every page in dirty { page != root.page() }
-  claim Chip.write.calls.size <= Int(clears_root) + staged.size + 1 + dirty.size
-  claim if succeeds {
-    Chip.write.calls.size == Int(clears_root) + staged.size + 1 + dirty.size
-  }
-
-  claim if fails { fails Problem.pulled or fails Problem.unconfirmed }
+  claim makes_writes(Int(clears_root) + staged.size + 1 + dirty.size, succeeds)
+  claim if fails { fails :pulled | :unconfirmed }
   claim every visit: Visit {
     spec is_stored = has_stored_and_cleared(visit, staged, root, dirty)
     if visit.before.geometry == geometry and visit.fits_writes() {
