@@ -9,7 +9,8 @@
 // The old homes are spare from then on, so nothing ever has to be copied back. A few changed bytes
 // can skip the copy and stay in the root, as patches that are laid over a page when it's read.
 
-part checks, commit, lemmas, loads, shared_pages, view, wipes
+part checks, commit, loads, shared_pages, view, wipes
+part lemmas/committing, lemmas/reading, lemmas/wiping
 
 import ../chip { Chip, Geometry }
 import ../problem { Problem, Shortage }
