@@ -23,13 +23,9 @@ pub fn load(allowance: Size, id: u32, files: [NewFile], leave_spares: Size = 0) 
         names(files, path) or file_on(visit.after, path) == file_on(visit.before, path)
       }
 
+    spec is_done = succeeds and result.progress is :done
     if is_this_tap(visit) {
-      is_all_or_none(
-        visit,
-        has_all,
-        succeeds and result.progress is :done,
-        fails Problem.unconfirmed,
-      )
+      is_all_or_none(visit, has_all, is_done, is_unconfirmed: fails Problem.unconfirmed)
     }
   }
 

@@ -51,7 +51,7 @@ pub fn all_or_none(allowance: Size, calls: [Call]) {
     }
 
     if is_this_tap(visit) {
-      is_all_or_none(visit, has_all, succeeds, fails Problem.unconfirmed)
+      is_all_or_none(visit, has_all, is_done: succeeds, is_unconfirmed: fails Problem.unconfirmed)
     }
   }
 

@@ -64,13 +64,9 @@ pub fn Volume.tap_load(
   proved require wanted.geometry == @geometry and wanted.homes == @homes
   claim every visit: Visit {
     spec has_all = visit.after.shown() == wanted.contents(visit.before)
+    spec is_done = succeeds and result.pages_left is none
     if @is_unedited_on(visit.before) and wanted.is_open_on(visit.before) and is_this_tap(visit) {
-      is_all_or_none(
-        visit,
-        has_all,
-        succeeds and result.pages_left is none,
-        fails Problem.unconfirmed,
-      )
+      is_all_or_none(visit, has_all, is_done, is_unconfirmed: fails Problem.unconfirmed)
     }
   }
 
