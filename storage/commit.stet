@@ -394,7 +394,8 @@ fn Volume.move_page(edit self, page: Size, home: u8) -> List<u8> {
 
 // Returns the spares that a commit may use, which are those that no load has taken.
 fn Volume.free_pages(self, load: Load?) -> List<u8> {
-  spare_pages(@homes + (load?.pages() else []), @geometry)
+  under_way = load else return spare_pages(@homes, @geometry)
+  spare_pages(@homes + under_way.pages(), @geometry)
 }
 
 fn spare_pages(homes: [u8], geometry: Geometry) -> List<u8> {
