@@ -11,8 +11,8 @@
 //   commit a closure's edits, or blame them     check_drafts           each page that they fetched
 //   write, or find that it needn't              check_before_writing   the roots
 //
-// `fetch` and `commit` make their own. An edit that succeeds reports nothing, so it needs no more
-// than `fetch` gives it. `cancel_load` needs none, since it runs no closure and uses no spare page.
+// `fetch` makes the first itself, and `commit` the last. An edit that succeeds reports nothing, so
+// it needs only the first. `cancel_load` needs none, as it runs no closure and uses no spare page.
 
 part of volume
 

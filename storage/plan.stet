@@ -42,6 +42,8 @@ pub fn place(
   spares: [u8],
   geometry: Geometry,
 ) -> (Plan, List<u8>) {
+  require spares.size >= count + label.plan_pages(geometry)
+
   own = label.plan_pages(geometry)
   (own_at, borrowed_at) = if skips_shared_pages { (count, 0) } else { (0, own) }
   plan = Plan { label, borrowed: copy spares[borrowed_at..borrowed_at + count] }
@@ -49,7 +51,11 @@ pub fn place(
 }
 
 // Returns whether a plan at these homes says that its load changes no shared page.
-pub fn Plan.skips_shared_pages(self, homes: [u8]) -> Bool { @borrowed.all(home => home < homes[0]) }
+pub fn Plan.skips_shared_pages(self, homes: [u8]) -> Bool {
+  require not homes.is_empty()
+
+  @borrowed.all(home => home < homes[0])
+}
 
 // Returns the pages to write to these homes.
 pub fn Plan.encode(self, homes: [u8], geometry: Geometry) -> List<List<u8>> {
